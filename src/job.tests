@@ -1,0 +1,28 @@
+import ./samples { frame_json, rider_json, truck_json }
+
+// Returns what's said about a file once `old_text` in it has been changed.
+fn complaint<T: Json + Owned>(file: [u8], old_text: Str, new_text: Str) -> Text {
+  _ = json.decode_strict<T>(file.replace(old_text, new_text)) catch e { return "{e}" }
+  ""
+}
+
+test "lengths are read exactly" {
+  job = samples.example()
+  expect job.frame.post_diameter == 27.2 and job.rider.saddle.x == -226
+  expect job.truck.spacers[2] == Spacers { thickness: 2.5, count: 2 }
+}
+
+test "a stem can't be flipped unless the truck says so" {
+  expect samples.stem("Alloy 100").can_flip and not samples.stem("Track 110").can_flip
+}
+
+test "numbers that can't be right are refused" {
+  expect complaint<Rider>(rider_json, `"tolerance": 3`, `"tolerance": -3`)
+    == `"hands.tolerance": must be 0 to 2000`
+  expect complaint<Frame>(frame_json, "72.5", "725") == `"head_angle": must be 0.01 to 90`
+  expect complaint<Frame>(frame_json, "240", "80").contains("min_insertion <= max_insertion")
+  expect complaint<Truck>(truck_json, "2.5", "0") == `"spacers[2].thickness": must be 0.1 to 2000`
+  expect complaint<Truck>(truck_json, "2.5", "2.55").starts_with(`"spacers[2].thickness"`)
+  expect complaint<Truck>(truck_json, `"count": 0`, `"count": -1`).starts_with(`"stems[2].count"`)
+  expect complaint<Truck>(truck_json, "290", "351").contains("max_insertion <= length")
+}
