@@ -1,0 +1,1 @@
+# files: legacy/bike_fit.py
