@@ -1,0 +1,72 @@
+// Where a setup puts the hands and the saddle, seen from the side of the bike.
+import ./job { Job, Length, Mm, Offset, Post, Stem, Target, Frame }
+import ./setup { Cockpit, Seat }
+
+// Each point is rounded to a micron once, so that everything after the trigonometry is exact.
+// A point is a few Lengths from the bottom bracket, and so well within twenty metres of it.
+const farthest = 20_000_000
+pub type Microns = Int where -farthest <= it <= farthest
+pub const microns_per_tenth = 100
+
+pub data Point { x: Microns, y: Microns }
+
+fn microns(millimetres: F64) -> Microns {
+  (millimetres * 1000.0).round().to_int(-farthest, farthest) else panic("a bike fits in 20 m")
+}
+
+// The headset cover, the spacers and the stem's clamp all lie along the steerer, which leans back.
+// So a spacer moves the hands back as well as up.
+pub fn hands_at(frame: Frame, stem: Stem, is_flipped: Bool, spacer_height: Length) -> Point {
+  head = F64(frame.head_angle).to_radians()
+  up_steerer = F64(frame.headset_cover + spacer_height) + F64(stem.clamp_height) / 2.0
+  stem_angle = if is_flipped { -F64(stem.angle) } else { F64(stem.angle) }
+  rise = (90.0 - F64(frame.head_angle) + stem_angle).to_radians()
+  Point {
+    x: microns(F64(frame.reach) - up_steerer * head.cos() + F64(stem.length) * rise.cos()),
+    y: microns(F64(frame.stack) + up_steerer * head.sin() + F64(stem.length) * rise.sin()),
+  }
+}
+
+// The seat tube points at the bottom bracket, a post's setback is square to it, and the saddle is
+// level.
+pub fn saddle_at(job: Job, post: Post, insertion: Length, slide: Offset) -> Point {
+  seat = F64(job.frame.seat_angle).to_radians()
+  up_tube = F64(job.frame.seat_tube + post.length - insertion)
+  setback = F64(post.setback)
+  Point {
+    x: microns(-up_tube * seat.cos() - setback * seat.sin() + F64(slide)),
+    y: microns(up_tube * seat.sin() - setback * seat.cos() + F64(job.rider.saddle_above_rails)),
+  }
+}
+
+// How far a point is from its target, in microns.
+pub data Miss { forward: Int, up: Int }
+
+pub fn Point.miss(self, target: Target) -> Miss {
+  Miss {
+    forward: @x - target.x.units * microns_per_tenth,
+    up: @y - target.y.units * microns_per_tenth,
+  }
+}
+
+pub fn hands_miss(job: Job, cockpit: Cockpit) -> Miss {
+  hands_at(job.frame, cockpit.stem, cockpit.is_flipped, cockpit.spacer_height).miss(job.rider.hands)
+}
+
+pub fn saddle_miss(job: Job, seat: Seat) -> Miss {
+  saddle_at(job, seat.post, seat.insertion, seat.slide).miss(job.rider.saddle)
+}
+
+pub fn Miss.squared(self) -> Int { @forward * @forward + @up * @up }
+
+// Rounds up, so that a miss that's outside a tolerance never prints as one that's inside it.
+pub fn Miss.distance(self) -> Mm {
+  claim result >= 0
+  claim (result.units * 100) * (result.units * 100) >= @forward * @forward + @up * @up
+  claim result == 0
+    or (result.units * 100 - 100) * (result.units * 100 - 100) < @forward * @forward + @up * @up
+
+  root = @squared().isqrt()
+  whole_microns = if root * root == @squared() { root } else { root + 1 }
+  Mm.units(whole_microns.ceil_div(microns_per_tenth))
+}

@@ -1,0 +1,53 @@
+import ./job { Rider, TubeAngle }
+import ./samples
+
+// Angles of 60 and 30 degrees have a cosine or a sine of a half, so these can be checked by hand.
+fn slack_frame() -> Frame {
+  Frame {
+    ..samples.example().frame,
+    reach: 400,
+    stack: 500,
+    head_angle: 60,
+    headset_cover: 10,
+    seat_angle: 60,
+  }
+}
+
+const level_stem = Stem { name: "Level", length: 100, angle: -30, clamp_height: 20, count: 1 }
+
+test "the stem starts from the middle of its clamp, above the headset cover" {
+  expect hands_at(slack_frame(), level_stem, false, 0) == Point { x: 490_000, y: 517_321 }
+}
+
+test "spacers move the hands back as well as up" {
+  expect hands_at(slack_frame(), level_stem, false, 40) == Point { x: 470_000, y: 551_962 }
+}
+
+test "a flipped stem points as far above square as it did below" {
+  expect hands_at(slack_frame(), level_stem, true, 0) == Point { x: 440_000, y: 603_923 }
+}
+
+test "the saddle follows the seat tube, the post's setback and the rails" {
+  job = Job { ..samples.example(), frame: slack_frame() }
+  inline_post = samples.post("Inline 350")
+  expect saddle_at(job, inline_post, 150, 0) == Point { x: -350_000, y: 648_218 }
+  expect saddle_at(job, inline_post, 150, 5) == Point { x: -345_000, y: 648_218 }
+  expect saddle_at(job, samples.post("Setback 350"), 150, 0) == Point { x: -371_651, y: 635_718 }
+}
+
+test "spacers move the hands by their own height, and never forward" (
+  frame: Frame,
+  stem: Stem,
+  is_flipped: Bool,
+  height: Length,
+) {
+  low = hands_at(frame, stem, is_flipped, 0)
+  high = hands_at(frame, stem, is_flipped, height)
+  moved = Miss { forward: high.x - low.x, up: high.y - low.y }
+  expect moved.forward <= 0 and moved.up >= 0
+  expect (moved.squared().isqrt() - height.units * 100).abs() <= 2
+}
+
+expect Miss { forward: 0, up: 0 }.distance() == 0
+expect Miss { forward: -3000, up: 4000 }.distance() == 5
+expect Miss { forward: 3000, up: 1 }.distance() == 3.1
