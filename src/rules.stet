@@ -1,0 +1,99 @@
+// What a setup has to obey before a mechanic may see it, whichever version proposed it.
+import ./job { Job, Spacers, Thickness }
+import ./setup { Cockpit, Seat, Setup }
+
+pub spec fn number_of(spacers: [Spacers], thickness: Thickness) -> Int {
+  spacers.sum(size => if size.thickness == thickness { size.count } else { 0 })
+}
+
+pub spec fn total_tenths(spacers: [Spacers]) -> Int {
+  spacers.sum(size => size.thickness.units * size.count)
+}
+
+// A size may be on several lines of either list, so the lines are added up.
+pub spec fn are_among(spacers: [Spacers], stock: [Spacers]) -> Bool {
+  every size in spacers {
+    number_of(spacers, size.thickness) <= number_of(stock, size.thickness)
+  }
+}
+
+pub spec fn allows_cockpit(job: Job, cockpit: Cockpit) -> Bool {
+  job.truck.stems.has(cockpit.stem)
+    and cockpit.stem.count >= 1
+    and (cockpit.stem.can_flip or not cockpit.is_flipped)
+    and are_among(cockpit.spacers, job.truck.spacers)
+    and total_tenths(cockpit.spacers) == cockpit.spacer_height.units
+    and cockpit.spacer_height <= job.frame.max_spacer_height
+}
+
+pub spec fn allows_seat(job: Job, seat: Seat) -> Bool {
+  job.truck.posts.has(seat.post)
+    and seat.post.count >= 1
+    and seat.post.diameter == job.frame.post_diameter
+    and job.frame.min_insertion <= seat.insertion <= job.frame.max_insertion
+    and seat.post.min_insertion <= seat.insertion <= seat.post.max_insertion
+    and -job.rider.rail_travel <= seat.slide <= job.rider.rail_travel
+}
+
+pub spec fn allows(job: Job, setup: Setup) -> Bool {
+  (if setup.cockpit is some(cockpit) { allows_cockpit(job, cockpit) } else { true })
+    and (if setup.seat is some(seat) { allows_seat(job, seat) } else { true })
+}
+
+pub table Fault        | message: Str {
+  stem_not_in_stock    | "its stem isn't in stock"
+  stem_cannot_flip     | "its stem can't be flipped"
+  spacers_not_in_stock | "its spacers aren't in stock"
+  spacers_misstated    | "its spacers don't add up to the height that it states"
+  spacers_too_tall     | "its spacers are over the frame's limit"
+  post_not_in_stock    | "its seat post isn't in stock"
+  post_wrong_diameter  | "its seat post doesn't fit the frame"
+  post_too_far_out     | "too little of its seat post is in the frame"
+  post_too_far_in      | "too much of its seat post is in the frame"
+  saddle_off_rails     | "its saddle is past the end of the rails"
+}
+
+// Returns the first rule that a setup breaks.
+pub fn fault_in(job: Job, setup: Setup) -> Fault? {
+  claim (result is none) == allows(job, setup)
+
+  if setup.cockpit is some(cockpit) and cockpit_fault(job, cockpit) is some(fault) { return fault }
+  seat_fault(job, try setup.seat)
+}
+
+fn cockpit_fault(job: Job, cockpit: Cockpit) -> Fault? {
+  claim (result is none) == allows_cockpit(job, cockpit)
+
+  Cockpit { stem, is_flipped, spacer_height, spacers } = cockpit
+  if stem.count == 0 or not job.truck.stems.has(stem) { return :stem_not_in_stock }
+  if is_flipped and not stem.can_flip { return :stem_cannot_flip }
+  for size in spacers {
+    if tally(spacers, size.thickness) > tally(job.truck.spacers, size.thickness) {
+      return :spacers_not_in_stock
+    }
+  }
+
+  tenths = spacers.sum(size => i128(size.thickness.units) * size.count)
+  if tenths != spacer_height.units { return :spacers_misstated }
+  if spacer_height > job.frame.max_spacer_height { return :spacers_too_tall }
+  none
+}
+
+// A count has no upper limit, so the sum may not fit an Int.
+fn tally(spacers: [Spacers], thickness: Thickness) -> i128 {
+  claim result == number_of(spacers, thickness)
+
+  spacers.sum(size => i128(if size.thickness == thickness { size.count } else { 0 }))
+}
+
+fn seat_fault(job: Job, seat: Seat) -> Fault? {
+  claim (result is none) == allows_seat(job, seat)
+
+  Seat { post, insertion, slide } = seat
+  if post.count == 0 or not job.truck.posts.has(post) { return :post_not_in_stock }
+  if post.diameter != job.frame.post_diameter { return :post_wrong_diameter }
+  if insertion < max(job.frame.min_insertion, post.min_insertion) { return :post_too_far_out }
+  if insertion > min(job.frame.max_insertion, post.max_insertion) { return :post_too_far_in }
+  if slide.abs() > job.rider.rail_travel { return :saddle_off_rails }
+  none
+}
