@@ -1,0 +1,66 @@
+// The heights that the truck's spacers can be stacked to.
+import ./job { Length, Mm, Spacers }
+import ./rules { are_among, number_of, total_tenths }
+
+pub data Stack { height: Length, spacers: List<Spacers> }
+
+pub spec fn is_sound(stack: Stack, stock: [Spacers], max_height: Length) -> Bool {
+  are_among(stack.spacers, stock)
+    and total_tenths(stack.spacers) == stack.height.units
+    and stack.height <= max_height
+}
+
+// Returns the stack with the fewest spacers for each height that can be built, lowest first.
+// Taking the thickest spacer each time would miss some, as 6 mm from a 5 and two 3s.
+pub fn buildable(stock: [Spacers], max_height: Length) -> List<Stack> {
+  claim every stack in result { is_sound(stack, stock, max_height) }
+
+  var by_height = List<Stack?>.filled(max_height.units + 1, none)
+  by_height[0] = Stack { height: 0, spacers: [] }
+  for at, size in stock {
+    invariant are_sound(by_height, stock[..at], max_height)
+
+    by_height = with_size(by_height, stock[..at], size, max_height)
+  }
+
+  by_height.filter_map(stack => stack)
+}
+
+spec fn are_sound(by_height: [Stack?], stock: [Spacers], max_height: Length) -> Bool {
+  every slot in by_height {
+    if slot is some(stack) { is_sound(stack, stock, max_height) }
+  }
+}
+
+// Tops each stack with each number of spacers of one more size. A stack's index is its height in
+// tenths of a millimetre.
+fn with_size(
+  by_height: [Stack?],
+  used: [Spacers],
+  size: Spacers,
+  max_height: Length,
+) -> List<Stack?> {
+  proved require are_sound(by_height, used, max_height)
+  claim are_sound(result, used + [size], max_height)
+
+  var best = copy by_height
+  for slot in by_height {
+    invariant are_sound(best, used + [size], max_height)
+
+    base = slot else continue
+    base_pieces = base.pieces()
+    room = (max_height - base.height).units / size.thickness.units
+    for count in 1..=min(size.count, room) {
+      invariant are_sound(best, used + [size], max_height)
+
+      height = base.height + size.thickness * count
+      if best[height.units] is some(known) and known.pieces() <= base_pieces + count { continue }
+      top = Spacers { thickness: size.thickness, count }
+      best[height.units] = Stack { height, spacers: base.spacers + [top] }
+    }
+  }
+
+  best
+}
+
+fn Stack.pieces(self) -> Int { @spacers.sum(size => size.count) }
