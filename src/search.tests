@@ -1,0 +1,76 @@
+import ./job { Stem }
+import ./samples { Variation, spacers }
+
+test "the example needs a longer stem, since its spacers take the hands back" {
+  expect nearest_setup(samples.example())
+    == Setup { cockpit: samples.cockpit(), seat: samples.seat() }
+}
+
+test "a stem that would be perfect is passed over until it's in stock" {
+  var job = samples.example()
+  job.rider.hands.x = 495.2
+  job.rider.hands.y = 585.6
+  expect nearest_cockpit(job)?.stem.name == "Track 120"
+  job.truck.stems[2].count = 1
+  expect nearest_cockpit(job)?.stem.name == "Alloy 120"
+}
+
+test "a tie goes to the stem that's listed first" {
+  var job = samples.example()
+  job.truck.stems.insert(0, Stem { ..samples.stem("Track 120"), name: "Twin" })
+  expect nearest_cockpit(job)?.stem.name == "Twin"
+}
+
+test "of two posts that reach the target, the one nearer the middle of the rails is chosen" {
+  var job = samples.example()
+  job.rider.rail_travel = 50
+  expect nearest_seat(job) == samples.seat()
+}
+
+test "a post isn't proposed if its limits and the frame's have no depth in common" {
+  var job = samples.example()
+  job.frame.max_insertion = 99.9
+  expect nearest_seat(job) is none
+  job.frame.max_insertion = 100
+  expect nearest_seat(job)?.insertion == 100
+}
+
+// The two models list setups blindly, and leave it to the rules to say which may be fitted.
+fn is_allowed(job: Job, cockpit: Cockpit?, seat: Seat?) -> Bool {
+  rules.fault_in(job, Setup { cockpit, seat }) is none
+}
+
+test "no stem and spacers that may be fitted come nearer" (variation: Variation) {
+  job = variation.job()
+  var misses = List<Int>()
+  for stem in job.truck.stems {
+    for is_flipped in [false, true] {
+      for handful in 0..27 {
+        stack = [spacers(10, handful / 9), spacers(5, handful / 3 % 3), spacers(2.5, handful % 3)]
+        spacer_height = stack.sum(size => size.thickness * size.count)
+        cockpit = Cockpit { stem, is_flipped, spacer_height, spacers: copy stack[..] }
+        if is_allowed(job, cockpit, none) {
+          misses.push(geometry.hands_miss(job, cockpit).squared())
+        }
+      }
+    }
+  }
+
+  expect nearest_cockpit(job).map(found => geometry.hands_miss(job, found).squared())
+    == misses.min()
+}
+
+test "no post, depth and slide that may be fitted come nearer" (variation: Variation) {
+  job = variation.job()
+  var misses = List<Mm>()
+  for post in job.truck.posts {
+    for depth in 1400..=1600 {
+      for slide in -31..=31 {
+        seat = Seat { post, insertion: Mm.units(depth), slide: Mm.units(slide) }
+        if is_allowed(job, none, seat) { misses.push(geometry.saddle_miss(job, seat).distance()) }
+      }
+    }
+  }
+
+  expect nearest_seat(job).map(found => geometry.saddle_miss(job, found).distance()) == misses.min()
+}
