@@ -1,0 +1,40 @@
+// Both versions' setups for one job. Nothing is proved about the Python, so its setup is checked.
+import ./job { Job }
+import ./old_calculator { Answer, OldCalculator }
+import ./rules { Fault, allows }
+import ./search
+import ./setup { Setup }
+
+pub type OldOutcome =
+  | answered(Answer)
+  | withheld(Fault)  // Its setup breaks a rule, so no mechanic should see it.
+  | failed(Text)
+
+pub type Comparison {
+  pub readonly job: Job,
+  pub readonly old_outcome: OldOutcome,
+  pub readonly new_setup: Setup,
+}
+  claim allows(@job, @new_setup)
+  claim if @old_outcome is :answered(answer) { allows(@job, answer.setup) }
+
+pub fn Comparison.of(job: Job) -> Comparison {
+  claim result.job == job
+
+  Comparison { job, old_outcome: ask_old_calculator(job), new_setup: search.nearest_setup(job) }
+}
+
+fn ask_old_calculator(job: Job) -> OldOutcome {
+  claim if result is :answered(answer) { allows(job, answer.setup) }
+
+  match OldCalculator.calculate(job) {
+    :ok(answer) => {
+      if rules.fault_in(job, answer.setup) is some(fault) { return :withheld(fault) }
+      :answered(answer)
+    }
+    :failed(error) => :failed(error.message)
+    :timed_out => :failed("it took over a minute")
+    :canceled => :failed("it was interrupted")
+    :malformed => :failed("its answer couldn't be read")
+  }
+}
