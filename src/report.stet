@@ -1,0 +1,129 @@
+// Prints the two versions side by side. Both are measured by the new geometry.
+import printf
+import unicode
+import ./comparison { Comparison }
+import ./geometry { Miss, microns_per_tenth }
+import ./job { Job, Mm }
+import ./setup { Cockpit, Seat, Setup }
+import ./verdict
+
+// One version's cells. Those of a half that it doesn't propose stay as dashes.
+data Column {
+  stem: Text = "-",
+  spacers: Text = "-",
+  post: Text = "-",
+  insertion: Text = "-",
+  slide: Text = "-",
+  hands_miss: Text = "-",
+  saddle_miss: Text = "-",
+  verdict: Text = "-",
+}
+
+pub fn render(comparison: Comparison) -> Text {
+  Comparison { job, old_outcome, new_setup } = comparison
+  before = if old_outcome is :answered(answer) { column(job, answer.setup) } else { Column {} }
+  after = column(job, new_setup)
+  rows: List<List<Text>> = [
+    ["", "Old calculator", "New geometry"],
+    ["Stem", before.stem, after.stem],
+    ["Spacers", before.spacers, after.spacers],
+    ["Seat post", before.post, after.post],
+    ["Post depth", before.insertion, after.insertion],
+    ["Saddle on rails", before.slide, after.slide],
+    ["Hands miss by", before.hands_miss, after.hands_miss],
+    ["Saddle misses by", before.saddle_miss, after.saddle_miss],
+    ["Verdict", before.verdict, after.verdict],
+  ]
+
+  "{heading(job)}\n{unicode.format_table(rows, [])}\n{remarks(comparison)}"
+}
+
+fn heading(job: Job) -> Text {
+  Job { rider, frame, .. } = job
+  printf.replace_control_chars("{rider.name} on {frame.name}")
+    + "\nLengths are in mm. The tolerance is {rider.hands.tolerance} at the hands"
+    + " and {rider.saddle.tolerance} at the saddle.\n"
+}
+
+fn column(job: Job, setup: Setup) -> Column {
+  claim (result.verdict == "MATCH") == verdict.is_match(job, setup)
+
+  var cells = Column { stem: "none in stock", post: "none fits" }
+  if setup.cockpit is some(cockpit) {
+    cells.stem = describe_stem(cockpit)
+    cells.spacers = describe_spacers(cockpit)
+    cells.hands_miss = describe_miss(geometry.hands_miss(job, cockpit))
+  }
+
+  if setup.seat is some(seat) {
+    cells.post = seat.post.name
+    cells.insertion = "{seat.insertion} in, {seat.post.length - seat.insertion} showing"
+    cells.slide = directed(seat.slide, "forward", "back") else "centred"
+    cells.saddle_miss = describe_miss(geometry.saddle_miss(job, seat))
+  }
+
+  cells.verdict = if verdict.is_match(job, setup) { "MATCH" } else { "no match" }
+  cells
+}
+
+fn describe_stem(cockpit: Cockpit) -> Text {
+  stem = cockpit.stem
+  angle = if cockpit.is_flipped { -stem.angle } else { stem.angle }
+  sign = if angle > 0 { "+" } else { "" }
+  way_up = if cockpit.is_flipped { "flipped to" } else { "at" }
+  "{stem.name} ({stem.length} {way_up} {sign}{angle.text().without_trailing_zeros()}°)"
+}
+
+fn describe_spacers(cockpit: Cockpit) -> Text {
+  if cockpit.spacers.is_empty() { return "none" }
+  thickest_first = cockpit.spacers.sorted_by(size => -size.thickness.units)
+  terms = thickest_first.map(size => "{size.count} x {size.thickness}")
+  "{cockpit.spacer_height} = {terms.join(" + ")}"
+}
+
+fn describe_miss(miss: Miss) -> Text {
+  directions = [
+    directed(nearest_tenth(miss.forward), "forward", "back"),
+    directed(nearest_tenth(miss.up), "high", "low"),
+  ].filter_map(direction => direction)
+  if directions.is_empty() { return miss.distance().text() }
+  "{miss.distance()} ({directions.join(", ")})"
+}
+
+fn nearest_tenth(microns: Int) -> Mm {
+  Mm.units(microns.sign() * ((microns.abs() + microns_per_tenth / 2) / microns_per_tenth))
+}
+
+fn directed(length: Mm, positive: Str, negative: Str) -> Text? {
+  if length == 0 { return none }
+  "{length.abs()} {if length > 0 { positive } else { negative }}"
+}
+
+fn remarks(comparison: Comparison) -> Text {
+  match comparison.old_outcome {
+    :answered(answer) => {
+      changed = differences(answer.setup, comparison.new_setup)
+      summary = if changed.is_empty() {
+        "Both versions choose the same setup.\n"
+      } else {
+        "The versions differ in: {changed.join(", ")}.\n"
+      }
+
+      believed = answer.believed_hands_miss else return summary
+      "{summary}The old calculator, with upright spacers, expects its hands to miss by"
+        + " {believed.to_fixed(1)}.\n"
+    }
+    :withheld(fault) => "The old calculator's setup isn't shown, because {fault.message}.\n"
+    :failed(reason) => "The old calculator failed: {printf.replace_control_chars(reason)}\n"
+  }
+}
+
+fn differences(a: Setup, b: Setup) -> List<Str> {
+  [
+    ("stem", a.cockpit?.stem == b.cockpit?.stem and a.cockpit?.is_flipped == b.cockpit?.is_flipped),
+    ("spacers", a.cockpit?.spacers == b.cockpit?.spacers),
+    ("seat post", a.seat?.post == b.seat?.post),
+    ("post depth", a.seat?.insertion == b.seat?.insertion),
+    ("saddle on rails", a.seat?.slide == b.seat?.slide),
+  ].filter_map(((name, is_same)) => if is_same { none } else { name })
+}
