@@ -1,0 +1,50 @@
+import system { FakeDisk, FakeEnv, FakeLog, FakeStdout }
+import ./old_calculator { OldCalculator }
+import ./samples { frame_json, rider_json, truck_json }
+
+const example_report: [u8] = embed "../examples/report.txt"
+
+fn example_files() -> FakeDisk {
+  var disk = FakeDisk.new()
+  disk.files["rider"] = copy rider_json
+  disk.files["frame"] = copy frame_json
+  disk.files["truck"] = copy truck_json
+  disk
+}
+
+with Env = FakeEnv.new(),
+  Fs, Disk = example_files(),
+  Log = FakeLog.new(),
+  Stdout, Console = FakeStdout.new()
+
+test "a match exits with 0" {
+  Env.arguments = ["rider", "frame", "truck"]
+  expect main() == 0 and Stdout.out == example_report and Log.lines.is_empty()
+}
+
+test "the nearest setup is still shown when it's no match, and exits with 1" {
+  Env.arguments = ["rider", "frame", "truck"]
+  Fs.files["rider"] = rider_json.replace(`"tolerance": 3`, `"tolerance": 0.7`)
+  expect main() == 1 and Stdout.out.contains("Track 120") and not Stdout.out.contains("MATCH")
+}
+
+test "a match with nothing to compare it with exits with 3" {
+  Env.arguments = ["rider", "frame", "truck"]
+  OldCalculator.calculate.answer_next(:timed_out)
+  expect main() == 3 and Stdout.out.contains("MATCH")
+  expect Stdout.out.ends_with("The old calculator failed: it took over a minute\n")
+}
+
+test "a missing file or operand, or files in the wrong order, exit with 2" {
+  Env.arguments = each(["rider", "frame", "van"], ["rider", "frame"], ["frame", "rider", "truck"])
+  expect main() == 2 and Stdout.out == ""
+}
+
+test "a misspelled field is refused, and its file is named" {
+  Env.arguments = ["rider", "frame", "truck"]
+  Fs.files["truck"] = truck_json.replace("can_flip", "canflip")
+  expect main() == 2 and Stdout.out == ""
+  expect Log.lines.any(
+    line => line.starts_with(`same-position: truck: "stems[0]": line 3: canflip`)
+  )
+}
