@@ -48,3 +48,9 @@ test "a misspelled field is refused, and its file is named" {
     line => line.starts_with(`same-position: truck: "stems[0]": line 3: canflip`)
   )
 }
+
+// The Python is left out, since it can need its whole minute for a 2 m stack of the thinnest shims.
+test "any job that can be read gets a report" (job: Job) {
+  OldCalculator.calculate.answer_next(:timed_out)
+  expect report.render(Comparison.of(job)).contains("Verdict")
+}

@@ -2,7 +2,7 @@
 import ./job { Length, Mm, Spacers }
 import ./rules { are_among, number_of, total_tenths }
 
-pub data Stack { height: Length, spacers: List<Spacers> }
+pub data Stack { height: Length, spacers: List<Spacers>, pieces: Int }
 
 pub spec fn is_sound(stack: Stack, stock: [Spacers], max_height: Length) -> Bool {
   are_among(stack.spacers, stock)
@@ -16,7 +16,7 @@ pub fn buildable(stock: [Spacers], max_height: Length) -> List<Stack> {
   claim every stack in result { is_sound(stack, stock, max_height) }
 
   var by_height = List<Stack?>.filled(max_height.units + 1, none)
-  by_height[0] = Stack { height: 0, spacers: [] }
+  by_height[0] = Stack { height: 0, spacers: [], pieces: 0 }
   for at, size in stock {
     invariant are_sound(by_height, stock[..at], max_height)
 
@@ -48,19 +48,20 @@ fn with_size(
     invariant are_sound(best, used + [size], max_height)
 
     base = slot else continue
-    base_pieces = base.pieces()
     room = (max_height - base.height).units / size.thickness.units
     for count in 1..=min(size.count, room) {
       invariant are_sound(best, used + [size], max_height)
 
       height = base.height + size.thickness * count
-      if best[height.units] is some(known) and known.pieces() <= base_pieces + count { continue }
+      pieces = base.pieces + count
+
+      // If the other sizes reach this height as cheaply, that stack is a better base from here up.
+      if by_height[height.units] is some(other) and other.pieces <= pieces { break }
+      if best[height.units] is some(known) and known.pieces <= pieces { continue }
       top = Spacers { thickness: size.thickness, count }
-      best[height.units] = Stack { height, spacers: base.spacers + [top] }
+      best[height.units] = Stack { height, spacers: base.spacers + [top], pieces }
     }
   }
 
   best
 }
-
-fn Stack.pieces(self) -> Int { @spacers.sum(size => size.count) }

@@ -29,5 +29,12 @@ test "it agrees with trying every handful of spacers" (lines: [(FewTenths, Few);
 
   stock = lines.map(((tenths, count)) => spacers(Mm.units(tenths), count))
   found = buildable(stock, Mm.units(limit))
-  expect found.map(stack => (Int(stack.height.units), stack.pieces())) == expected
+  expect found.map(stack => (Int(stack.height.units), stack.spacers.sum(size => size.count)))
+    == expected
+}
+
+test "hundreds of lines of thin spacers can fill the tallest limit" {
+  stock = List.filled_by(230, line => spacers(Mm.units(line % 5 + 1), Int.max_value()))
+  found = buildable(stock, 2000)
+  expect found.size == 20_001 and found[20_000].spacers.sum(size => size.count) == 4000
 }
