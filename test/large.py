@@ -1,0 +1,42 @@
+#!/usr/bin/env python3
+"""Runs the built program on a truck far larger than any team's, and checks its hands by vectors."""
+import cmath
+import json
+import math
+import os
+import re
+import subprocess
+from pathlib import Path
+
+examples = Path(__file__).resolve().parent.parent / "examples"
+rider, frame = (json.loads((examples / name).read_text()) for name in ["rider.json", "frame.json"])
+stems = [
+    dict(name=f"S{length}/{angle}", length=length, angle=-angle, clamp_height=40, can_flip=True, count=1)
+    for length in range(60, 160)
+    for angle in range(0, 20, 2)
+]
+spacers = [dict(thickness=tenths / 10, count=100) for tenths in range(1, 201)]
+posts = [
+    dict(name=f"P{length}/{setback}", diameter=27.2, length=length, setback=setback,
+         min_insertion=80, max_insertion=250, count=1)
+    for length in range(300, 400, 4)
+    for setback in range(40)
+]
+Path("truck.json").write_text(json.dumps(dict(stems=stems, spacers=spacers, posts=posts)))
+
+command = [os.environ["PROGRAM"], examples / "rider.json", examples / "frame.json", "truck.json"]
+report = subprocess.run(command, check=True, capture_output=True, encoding="utf-8").stdout
+rows = {label: cells for label, *cells in (re.split(r"  +", line) for line in report.splitlines())}
+assert rows["Verdict"][1] == "MATCH", report
+
+# Build each printed cockpit on an upright steerer, and then tilt the whole thing back.
+for stem, stack, miss in zip(rows["Stem"], rows["Spacers"], rows["Hands miss by"], strict=True):
+    length, angle = map(float, re.search(r"\((\S+) .* (\S+)°\)", stem).groups())
+    height = 0 if stack == "none" else float(stack.split()[0])
+    upright = 1j * (frame["headset_cover"] + height + 20) + cmath.rect(length, math.radians(angle))
+    tilt = cmath.rect(1, math.radians(90 - frame["head_angle"]))
+    hands = complex(frame["reach"], frame["stack"]) + upright * tilt
+    distance = abs(hands - complex(rider["hands"]["x"], rider["hands"]["y"]))
+
+    # The program works to a micron, and rounds up to a tenth of a millimetre.
+    assert -0.001 <= float(miss.split()[0]) - distance <= 0.101, report
