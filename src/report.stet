@@ -12,6 +12,7 @@ data Column {
   stem: Text = "-",
   spacers: Text = "-",
   post: Text = "-",
+  post_size: Text = "-",
   insertion: Text = "-",
   slide: Text = "-",
   hands_miss: Text = "-",
@@ -28,6 +29,7 @@ pub fn render(comparison: Comparison) -> Text {
     ["Stem", before.stem, after.stem],
     ["Spacers", before.spacers, after.spacers],
     ["Seat post", before.post, after.post],
+    ["Post size", before.post_size, after.post_size],
     ["Post depth", before.insertion, after.insertion],
     ["Saddle on rails", before.slide, after.slide],
     ["Hands miss by", before.hands_miss, after.hands_miss],
@@ -57,6 +59,7 @@ fn column(job: Job, setup: Setup) -> Column {
 
   if setup.seat is some(seat) {
     cells.post = seat.post.name
+    cells.post_size = "{seat.post.diameter} x {seat.post.length}, {seat.post.setback} setback"
     cells.insertion = "{seat.insertion} in, {seat.post.length - seat.insertion} showing"
     cells.slide = directed(seat.slide, "forward", "back") else "centred"
     cells.saddle_miss = describe_miss(geometry.saddle_miss(job, seat))

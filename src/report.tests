@@ -34,6 +34,12 @@ test "a flipped stem is shown with the angle that it has on the bike" {
   expect report.contains("Both versions choose the same setup.")
 }
 
+test "posts that share a name are told apart by their size" {
+  var job = samples.example()
+  for edit post in job.truck.posts { post.name = "Team post" }
+  expect row(report_on(job), "Post size") == List.filled(2, Text("27.2 x 350.0, 25.0 setback"))
+}
+
 test "an empty truck matches nothing" {
   report =
     report_on(Job { ..samples.example(), truck: Truck { stems: [], spacers: [], posts: [] } })
