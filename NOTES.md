@@ -19,3 +19,18 @@
 5. If the truck's parts can make a match, the new version finds one.
 6. Both versions' setups are held to rules 1 to 4, and measured with spacers that follow the tilted
    tube, whatever the old calculator believes.
+
+## Other rules
+- A post's depth and the saddle's slide are set in steps of 0.1 mm, so rule 5 is about those steps.
+- The saddle is taken to be level, and a stem's clamp height doesn't count toward the spacer limit.
+- A miss is printed rounded up to 0.1 mm, so one outside the tolerance never looks inside it. Its
+  forward and upward parts are rounded to the nearest, and left out if that's 0.
+- Of equally near cockpits, the stem listed first wins, then unflipped, then the lower stack. Each
+  height is made from the fewest spacers.
+- Of posts whose misses print alike, the one clamped nearest the middle of the rails wins.
+- A size of spacer may be on several lines of the truck's file. Their counts add up.
+- A file is refused if it has an unknown field, too many decimal places, a length over 2,000 mm, a
+  tube angle that isn't above 0 and at most 90, a stem angle beyond 90 either way, or insertion limits
+  that are out of order or longer than their tube or post.
+- The old calculator gets a minute. If it fails, runs out of time or breaks a rule, its column is
+  dashes, the report says why, and the new setup is still shown.
