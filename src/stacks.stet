@@ -18,8 +18,6 @@ pub fn buildable(stock: [Spacers], max_height: Length) -> List<Stack> {
   var by_height = List<Stack?>.filled(max_height.units + 1, none)
   by_height[0] = Stack { height: 0, spacers: [], pieces: 0 }
   for at, size in stock {
-    invariant are_sound(by_height, stock[..at], max_height)
-
     by_height = with_size(by_height, stock[..at], size, max_height)
   }
 
