@@ -1,4 +1,4 @@
-import ./job { Stem }
+import ./job { Stem, StemAngle, Target }
 import ./samples { Variation, spacers }
 
 test "the example needs a longer stem, since its spacers take the hands back" {
@@ -21,9 +21,53 @@ test "a tie goes to the stem that's listed first" {
   expect nearest_cockpit(job)?.stem.name == "Twin"
 }
 
+// On an upright steerer with no spacers, this stem puts the hands at (486, 563) if it's level, and
+// as far above that one way up as below it the other. A spacer takes them straight up.
+fn upright_job(angle: StemAngle, hands_height: Offset) -> Job {
+  var job = samples.example()
+  job.frame.head_angle = 90
+  job.rider.hands = Target { x: 486, y: hands_height, tolerance: 3 }
+  job.truck.stems = [Stem { ..samples.stem("Alloy 100"), angle }]
+  job.truck.spacers = []
+  job
+}
+
+test "a tie goes to the stem that isn't flipped" {
+  expect nearest_cockpit(upright_job(each(-6, 0, 6), 563))?.is_flipped == false
+  expect nearest_cockpit(upright_job(-6, 563.1))?.is_flipped == true
+  expect nearest_cockpit(upright_job(6, 562.9))?.is_flipped == true
+}
+
+test "a tie goes to the lower stack" {
+  var job = upright_job(0, 565.5)
+  job.truck.spacers = [spacers(5, 1)]
+  expect nearest_cockpit(job)?.spacer_height == 0
+  job.rider.hands.y = 565.6
+  expect nearest_cockpit(job)?.spacer_height == 5
+}
+
+// At 30 degrees the stem drops 50 mm, so flipping it does the same as 100 mm of spacers.
+test "in a tie, the truck's order counts before flipping, and flipping before the stack" {
+  var job = upright_job(-30, 613)
+  job.frame.max_spacer_height = 100
+  job.truck.spacers = [spacers(100, 1)]
+  expect nearest_cockpit(job) is some(Cockpit { is_flipped: false, .. })
+
+  job.truck.spacers = []
+  job.truck.stems.push(Stem { ..job.truck.stems[0], name: "Riser", angle: 30 })
+  expect nearest_cockpit(job)?.stem.name == "Alloy 100"
+}
+
 test "of two posts that reach the target, the one nearer the middle of the rails is chosen" {
   var job = samples.example()
   job.rider.rail_travel = 50
+  expect nearest_seat(job) == samples.seat()
+}
+
+test "a post that's further off doesn't win by being nearer the middle of the rails" {
+  var job = samples.example()
+  job.truck.posts.insert(0, Post { ..samples.post("Setback 350"), setback: 34, max_insertion: 147 })
+  expect nearest_with(job, job.truck.posts[0]) is some(seat) and seat.slide.abs() < 1
   expect nearest_seat(job) == samples.seat()
 }
 
