@@ -27,20 +27,27 @@ pub fn hands_at(frame: Frame, stem: Stem, is_flipped: Bool, spacer_height: Lengt
   }
 }
 
-// The seat tube points at the bottom bracket, a post's setback is square to it, and the saddle is
-// level.
+// The saddle is level, so its slide moves it straight forward. That's added after the rounding, so
+// that the nearest slide can be worked out exactly from where the centred saddle is.
 pub fn saddle_at(job: Job, post: Post, insertion: Length, slide: Offset) -> Point {
+  centred = centred_saddle_at(job, post, insertion)
+  Point { x: centred.x + slide.units * microns_per_tenth, y: centred.y }
+}
+
+// The seat tube points at the bottom bracket, and a post's setback is square to it.
+pub fn centred_saddle_at(job: Job, post: Post, insertion: Length) -> Point {
   seat = F64(job.frame.seat_angle).to_radians()
   up_tube = F64(job.frame.seat_tube + post.length - insertion)
   setback = F64(post.setback)
   Point {
-    x: microns(-up_tube * seat.cos() - setback * seat.sin() + F64(slide)),
+    x: microns(-up_tube * seat.cos() - setback * seat.sin()),
     y: microns(up_tube * seat.sin() - setback * seat.cos() + F64(job.rider.saddle_above_rails)),
   }
 }
 
 // How far a point is from its target, in microns.
-pub data Miss { forward: Int, up: Int }
+pub data Miss { forward: Gap, up: Gap }
+pub type Gap = Int where -2 * farthest <= it <= 2 * farthest
 
 pub fn Point.miss(self, target: Target) -> Miss {
   Miss {
@@ -69,4 +76,14 @@ pub fn Miss.distance(self) -> Mm {
   root = @squared().isqrt()
   whole_microns = if root * root == @squared() { root } else { root + 1 }
   Mm.units(whole_microns.ceil_div(microns_per_tenth))
+}
+
+pub proof fn less_forward_is_nearer(a: Miss, b: Miss) {
+  require -b.forward <= a.forward <= b.forward or b.forward <= a.forward <= -b.forward
+  require a.up == b.up
+  claim a.squared() <= b.squared()
+}
+
+pub proof fn rounding_keeps_order(a: Miss, b: Miss) {
+  claim if a.squared() <= b.squared() { a.distance() <= b.distance() }
 }

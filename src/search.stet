@@ -1,5 +1,5 @@
 // The new version: tries the truck's parts on the frame, and keeps those that come nearest.
-import ./geometry { microns_per_tenth }
+import ./geometry { Miss, microns_per_tenth, saddle_miss }
 import ./job { Job, Length, Mm, Offset, Post }
 import ./rules { allows, allows_cockpit, allows_seat }
 import ./setup { Cockpit, Seat, Setup }
@@ -41,26 +41,69 @@ fn nearest_cockpit(job: Job) -> Cockpit? {
 // that's clamped nearest the middle of the rails.
 fn nearest_seat(job: Job) -> Seat? {
   claim if result is some(seat) { allows_seat(job, seat) }
+  claim every other: Seat {
+    if allows_seat(job, other) and saddle_miss(job, other) returns miss {
+      result is some(seat) and saddle_miss(job, seat).distance() <= miss.distance()
+    }
+  }
 
   seats = job.truck.posts.filter_map(post => nearest_with(job, post))
-  seats.min_by(seat => (geometry.saddle_miss(job, seat).distance().units, seat.slide.units.abs()))
+  prove every other: Seat {
+    if allows_seat(job, other) and saddle_miss(job, other) returns miss {
+      any seat in seats { saddle_miss(job, seat).distance() <= miss.distance() }
+    }
+  } by {
+    if nearest_with(job, other.post) is some(seat) {
+      prove seats.has(seat)
+      geometry.rounding_keeps_order(saddle_miss(job, seat), saddle_miss(job, other))
+    }
+  }
+
+  seats.min_by(seat => (saddle_miss(job, seat).distance().units, seat.slide.units.abs()))
 }
 
 // Tries each depth that both the post and the frame allow, a tenth of a millimetre apart.
 fn nearest_with(job: Job, post: Post) -> Seat? {
   claim if result is some(seat) and job.truck.posts.has(post) { allows_seat(job, seat) }
+  claim every other: Seat {
+    if other.post == post and allows_seat(job, other) and saddle_miss(job, other) returns miss {
+      result is some(seat) and saddle_miss(job, seat).squared() <= miss.squared()
+    }
+  }
 
   if post.count == 0 or post.diameter != job.frame.post_diameter { return none }
   least = max(job.frame.min_insertion, post.min_insertion)
   most = min(job.frame.max_insertion, post.max_insertion)
   var best: Seat? = none, best_squared = 0
-  for tenths in least.units..=most.units {
+  for tenths in least.units..most.units + 1 {
+    invariant if best is some(seat) { best_squared == saddle_miss(job, seat).squared() }
+    invariant every other: Seat {
+      if other.post == post
+          and allows_seat(job, other)
+          and other.insertion.units < tenths
+          and saddle_miss(job, other) returns miss {
+        best is not none and best_squared <= miss.squared()
+      }
+    }
+
     insertion = Mm.units(tenths)
-    slide = nearest_slide(job, post, insertion)
-    squared = geometry.saddle_at(job, post, insertion, slide).miss(job.rider.saddle).squared()
-    if best is none or squared < best_squared {
+    centred = geometry.centred_saddle_at(job, post, insertion).miss(job.rider.saddle)
+    slide = nearest_slide(centred, job.rider.rail_travel)
+    nearest = geometry.saddle_at(job, post, insertion, slide).miss(job.rider.saddle)
+    prove every other: Seat {
+      if other.post == post
+          and allows_seat(job, other)
+          and other.insertion == insertion
+          and saddle_miss(job, other) returns miss {
+        nearest.squared() <= miss.squared()
+      }
+    } by {
+      geometry.less_forward_is_nearer(nearest, saddle_miss(job, other))
+    }
+
+    if best is none or nearest.squared() < best_squared {
       best = Seat { post, insertion, slide }
-      best_squared = squared
+      best_squared = nearest.squared()
     }
   }
 
@@ -68,8 +111,7 @@ fn nearest_with(job: Job, post: Post) -> Seat? {
 }
 
 // Slides the saddle toward its target, until it's there or the rails end.
-fn nearest_slide(job: Job, post: Post, insertion: Length) -> Offset {
-  centred = geometry.saddle_at(job, post, insertion, 0).miss(job.rider.saddle)
+fn nearest_slide(centred: Miss, rail_travel: Length) -> Offset {
   wanted = Mm.units((microns_per_tenth / 2 - centred.forward).floor_div(microns_per_tenth))
-  wanted.clamp(-job.rider.rail_travel, job.rider.rail_travel)
+  wanted.clamp(-rail_travel, rail_travel)
 }

@@ -79,6 +79,14 @@ test "a post isn't proposed if its limits and the frame's have no depth in commo
   expect nearest_seat(job)?.insertion == 100
 }
 
+test "a longer or a shorter post goes in as far as it takes, up to either limit" {
+  var job = samples.example()
+  depth: Length = each(100, 200.1, 240)
+  post = Post { ..samples.post("Setback 350"), length: 200 + depth }
+  job.truck.posts = [post]
+  expect nearest_seat(job) == Seat { post, insertion: depth, slide: -9 }
+}
+
 // The two models list setups blindly, and leave it to the rules to say which may be fitted.
 fn is_allowed(job: Job, cockpit: Cockpit?, seat: Seat?) -> Bool {
   rules.fault_in(job, Setup { cockpit, seat }) is none
