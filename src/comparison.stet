@@ -4,6 +4,7 @@ import ./old_calculator { Answer, OldCalculator }
 import ./rules { Fault, allows }
 import ./search
 import ./setup { Setup }
+import ./verdict { is_match }
 
 pub type OldOutcome =
   | answered(Answer)
@@ -16,6 +17,7 @@ pub type Comparison {
   pub readonly new_setup: Setup,
 }
   claim allows(@job, @new_setup)
+  claim if is_match(@job, @new_setup) returns false { search.has_no_match(@job) }
   claim if @old_outcome is :answered(answer) { allows(@job, answer.setup) }
 
 pub fn Comparison.of(job: Job) -> Comparison {

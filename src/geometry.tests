@@ -48,6 +48,31 @@ test "spacers move the hands by their own height, and never forward" (
   expect (moved.squared().isqrt() - height.units * 100).abs() <= 2
 }
 
+// The proofs leave out a call that panics, which these would do for a point over 20 m away.
+test "the largest parts that a file can give have a place, at any angle" {
+  angle: TubeAngle = each(0.01, 45, 90)
+  var job = samples.example()
+  job.frame = Frame {
+    ..job.frame,
+    reach: 2000,
+    stack: 2000,
+    headset_cover: 2000,
+    seat_tube: 2000,
+    head_angle: angle,
+    seat_angle: angle,
+  }
+
+  job.rider.saddle_above_rails = 2000
+  stem = Stem { ..level_stem, length: 2000, clamp_height: 2000, angle: each(-90, 0, 90) }
+  post = Post { ..samples.post("Inline 350"), length: 2000, setback: each(-2000, 2000) }
+  for point in [
+    hands_at(job.frame, stem, false, 2000),
+    saddle_at(job, post, 0, each(-2000, 2000)),
+  ] {
+    expect point.x.abs() <= 9_000_000 and point.y.abs() <= 9_000_000
+  }
+}
+
 expect Miss { forward: 0, up: 0 }.distance() == 0
 expect Miss { forward: -3000, up: 4000 }.distance() == 5
 expect Miss { forward: 3000, up: 1 }.distance() == 3.1

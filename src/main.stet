@@ -5,6 +5,7 @@ import json { Json }
 import ./comparison { Comparison }
 import ./job { Frame, Job, Rider, Truck }
 import ./report
+import ./search
 import ./verdict
 
 // Copies a rider's position to a spare frame, and compares the setup with the old calculator's.
@@ -39,6 +40,11 @@ fn load_job(options: Options) -> Job {
 }
 
 fn exit_for(comparison: Comparison) -> Exit {
+  claim (result.code == 1) == search.has_no_match(comparison.job)
+  claim (result.code == 0)
+    == (verdict.is_match(comparison.job, comparison.new_setup)
+      and comparison.old_outcome is :answered(_))
+
   if not verdict.is_match(comparison.job, comparison.new_setup) { return :no_match }
   if comparison.old_outcome is :answered(_) { :matched } else { :not_compared }
 }

@@ -1,7 +1,11 @@
 // The files in examples/, for every module's tests to start from.
 import json
-import ./job { Count, Degrees, Frame, Job, Mm, Post, Rider, Spacers, Stem, Thickness, Truck }
-import ./setup { Cockpit, Seat }
+import ./geometry { Point }
+import ./job {
+  Count, Degrees, Frame, Job, Mm, Post, Rider, Spacers, Stem, StemAngle, Target, Thickness, Truck,
+  TubeAngle,
+}
+import ./setup { Cockpit, Seat, Setup }
 
 pub const rider_json: [u8] = embed "../examples/rider.json"
 pub const frame_json: [u8] = embed "../examples/frame.json"
@@ -74,4 +78,83 @@ pub fn Variation.job(self) -> Job {
   for index, count in @spacers { job.truck.spacers[index].count = count }
   for index, count in @posts { job.truck.posts[index].count = count }
   job
+}
+
+// These are far wider than any bike's, but keep each target within a file's 2,000 mm.
+pub type Span = Mm where 0 <= it <= 400
+pub type Depth = Mm where 0 <= it <= 1000
+pub type Shift = Mm where -100 <= it <= 100
+pub type Shim = Mm where 0.1 <= it <= 50
+
+// Any setup on any shape of frame, where a Variation stays near the example.
+pub data Fitting {
+  head_angle: TubeAngle,
+  stem_length: Span,
+  stem_angle: StemAngle,
+  is_flipped: Bool,
+  spacers: [(Shim, Few); 3],
+  seat_angle: TubeAngle,
+  depth: Depth,
+  showing: Span,
+  setback: Shift,
+  slide: Shift,
+}
+
+pub fn Fitting.cockpit(self) -> Cockpit {
+  stack =
+    @spacers.filter_map(((shim, count)) => if count > 0 { spacers(shim, count) } else { none })
+  Cockpit {
+    stem: Stem { ..stem("Alloy 100"), name: "Drawn", length: @stem_length, angle: @stem_angle },
+    is_flipped: @is_flipped,
+    spacer_height: stack.sum(size => size.thickness * size.count),
+    spacers: stack,
+  }
+}
+
+pub fn Fitting.seat(self) -> Seat {
+  length = @depth + @showing
+  drawn = Post {
+    ..post("Inline 350"),
+    name: "Drawn",
+    length,
+    setback: @setback,
+    min_insertion: 0,
+    max_insertion: length,
+  }
+
+  Seat { post: drawn, insertion: @depth, slide: @slide }
+}
+
+pub fn Fitting.setup(self) -> Setup { Setup { cockpit: @cockpit(), seat: @seat() } }
+
+// The example's truck with this setup's parts added, for a rider whom they fit to 0.1 mm.
+pub fn Fitting.job(self) -> Job {
+  var job = example()
+  Cockpit { stem: drawn_stem, is_flipped, spacer_height, spacers: stack } = @cockpit()
+  Seat { post: drawn_post, insertion, slide } = @seat()
+  job.frame = Frame {
+    ..job.frame,
+    head_angle: @head_angle,
+    max_spacer_height: 300,
+    seat_angle: @seat_angle,
+    seat_tube: 1000,
+    min_insertion: 0,
+    max_insertion: 1000,
+  }
+
+  job.truck.stems.push(drawn_stem)
+  job.truck.spacers += stack
+  job.truck.posts.push(drawn_post)
+  job.rider.rail_travel = 100
+  job.rider.hands = target_at(geometry.hands_at(job.frame, drawn_stem, is_flipped, spacer_height))
+  job.rider.saddle = target_at(geometry.saddle_at(job, drawn_post, insertion, slide))
+  job
+}
+
+fn target_at(point: Point) -> Target {
+  Target {
+    x: Mm.units((point.x + 50).floor_div(100)),
+    y: Mm.units((point.y + 50).floor_div(100)),
+    tolerance: 0.1,
+  }
 }

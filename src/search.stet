@@ -1,29 +1,99 @@
 // The new version: tries the truck's parts on the frame, and keeps those that come nearest.
-import ./geometry { Miss, microns_per_tenth, saddle_miss }
+import ./geometry { Miss, hands_miss, microns_per_tenth, saddle_miss }
 import ./job { Job, Length, Mm, Offset, Post }
 import ./rules { allows, allows_cockpit, allows_seat }
 import ./setup { Cockpit, Seat, Setup }
-import ./stacks
+import ./stacks { Stack }
+import ./verdict { is_match }
 
 // No part moves both the hands and the saddle, so each half is chosen by itself.
 pub fn nearest_setup(job: Job) -> Setup {
   claim allows(job, result)
+  claim if is_match(job, result) returns false { has_no_match(job) }
 
-  Setup { cockpit: nearest_cockpit(job), seat: nearest_seat(job) }
+  nearest = Setup { cockpit: nearest_cockpit(job), seat: nearest_seat(job) }
+  prove every other: Setup {
+    if allows(job, other)
+        and is_match(job, other) returns true
+        and is_match(job, nearest) returns found {
+      found
+    }
+  } by {
+    if other.cockpit is some(theirs) and nearest.cockpit is some(ours) {
+      geometry.rounding_keeps_order(hands_miss(job, ours), hands_miss(job, theirs))
+    }
+  }
+
+  nearest
+}
+
+// No way of fitting the truck's parts is a match.
+pub spec fn has_no_match(job: Job) -> Bool {
+  every setup: Setup {
+    if allows(job, setup) and is_match(job, setup) returns matches { not matches }
+  }
 }
 
 // A tie goes to the stem that's listed first, then to one that isn't flipped, then to a lower
 // stack.
 fn nearest_cockpit(job: Job) -> Cockpit? {
   claim if result is some(cockpit) { allows_cockpit(job, cockpit) }
+  claim every other: Cockpit {
+    if allows_cockpit(job, other) and hands_miss(job, other) returns miss {
+      result is some(cockpit) and hands_miss(job, cockpit).squared() <= miss.squared()
+    }
+  }
 
   choices = stacks.buildable(job.truck.spacers, job.frame.max_spacer_height)
+  prove every other: Cockpit {
+    if allows_cockpit(job, other) {
+      any stack in choices { stack.height == other.spacer_height }
+    }
+  } by {
+    prove stacks.is_sound(
+      Stack { height: other.spacer_height, spacers: other.spacers, pieces: 0 },
+      job.truck.spacers,
+      job.frame.max_spacer_height,
+    )
+  }
+
   var best: Cockpit? = none, best_squared = 0
-  for stem in job.truck.stems {
+  for at, stem in job.truck.stems {
+    invariant if best is some(cockpit) { best_squared == hands_miss(job, cockpit).squared() }
+    invariant every other: Cockpit {
+      if allows_cockpit(job, other)
+          and job.truck.stems[..at].has(other.stem)
+          and hands_miss(job, other) returns miss {
+        best is not none and best_squared <= miss.squared()
+      }
+    }
+
     if stem.count == 0 { continue }
-    for is_flipped in [false, true] {
+    for way, is_flipped in [false, true] {
+      invariant if best is some(cockpit) { best_squared == hands_miss(job, cockpit).squared() }
+      invariant every other: Cockpit {
+        if allows_cockpit(job, other)
+            and (job.truck.stems[..at].has(other.stem)
+              or (other.stem == stem and (way == 2 or (way == 1 and not other.is_flipped))))
+            and hands_miss(job, other) returns miss {
+          best is not none and best_squared <= miss.squared()
+        }
+      }
+
       if is_flipped and not stem.can_flip { continue }
-      for stack in choices {
+      spec had_one = best is not none
+      spec to_beat = best_squared
+      for tried, stack in choices {
+        invariant if best is some(cockpit) { best_squared == hands_miss(job, cockpit).squared() }
+        invariant if had_one { best is not none and best_squared <= to_beat }
+        invariant every earlier in choices[..tried] {
+          best is not none
+            and best_squared
+              <= geometry.hands_at(job.frame, stem, is_flipped, earlier.height)
+                .miss(job.rider.hands)
+                .squared()
+        }
+
         hands = geometry.hands_at(job.frame, stem, is_flipped, stack.height)
         squared = hands.miss(job.rider.hands).squared()
         if best is none or squared < best_squared {

@@ -1,5 +1,5 @@
 import ./job { Stem, StemAngle, Target }
-import ./samples { Variation, spacers }
+import ./samples { Fitting, Variation, spacers }
 
 test "the example needs a longer stem, since its spacers take the hands back" {
   expect nearest_setup(samples.example())
@@ -85,6 +85,12 @@ test "a longer or a shorter post goes in as far as it takes, up to either limit"
   post = Post { ..samples.post("Setback 350"), length: 200 + depth }
   job.truck.posts = [post]
   expect nearest_seat(job) == Seat { post, insertion: depth, slide: -9 }
+}
+
+test "a rider who was measured on the truck's own parts is matched" (fitting: Fitting) {
+  job = fitting.job()
+  expect is_allowed(job, fitting.cockpit(), fitting.seat())
+  expect is_match(job, nearest_setup(job))
 }
 
 // The two models list setups blindly, and leave it to the rules to say which may be fitted.
