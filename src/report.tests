@@ -1,7 +1,7 @@
 import glue
-import ./job { Truck }
+import ./job { Degrees, Rider, Truck }
 import ./old_calculator { Answer, OldCalculator }
-import ./samples { Variation }
+import ./samples { Fitting, Variation }
 
 fn report_on(job: Job) -> Text { render(Comparison.of(job)) }
 
@@ -89,4 +89,100 @@ test "the printed spacers add up, and the printed misses give the verdict" (vari
     is_near = hands != "-" and saddle != "-" and length_in(hands) <= 3 and length_in(saddle) <= 2
     expect row(report, "Verdict")[version] == if is_near { "MATCH" } else { "no match" }
   }
+}
+
+// These follow a report's words as a mechanic would, and use none of the code that printed them.
+fn read_cockpit(report: Str, version: Int, truck: Truck) -> Cockpit {
+  (name, some(size)) = row(report, "Stem")[version].cut_text(" (") else panic("a stem has a size")
+  stem = truck.stems.first_where(each_stem => each_stem.name == name) else panic("no such stem")
+  (is_flipped, angle) = match size.trim_suffix("°)").words().list() {
+    [_, "at", degrees] => (false, Degrees.read(degrees.trim_prefix("+")))
+    [_, "flipped", "to", degrees] => (true, Degrees.read(degrees.trim_prefix("+")))
+    else => panic("a stem is at an angle, or flipped to one")
+  }
+
+  expect length_in(size) == stem.length
+  expect angle == if is_flipped { -stem.angle } else { stem.angle }
+
+  stack = row(report, "Spacers")[version]
+  if stack == "none" {
+    return Cockpit { stem, is_flipped, spacer_height: 0, spacers: [] }
+  }
+
+  (height, some(terms)) = stack.cut_text(" = ") else panic("spacers are HEIGHT = TERMS")
+  spacers = terms.split_text(" + ").map(term => {
+    [count, "x", thickness] = term.words().list() else panic("a term is N x THICKNESS")
+    samples.spacers(length_in(thickness), count.to_int() else panic("it should be a count"))
+  })
+
+  Cockpit { stem, is_flipped, spacer_height: length_in(height), spacers }
+}
+
+fn read_seat(report: Str, version: Int, truck: Truck) -> Seat {
+  name = row(report, "Seat post")[version]
+  post = truck.posts.first_where(each_post => each_post.name == name) else panic("no such post")
+  expect row(report, "Post size")[version]
+    == "{post.diameter} x {post.length}, {post.setback} setback"
+
+  [inside, "in,", outside, "showing"] = row(report, "Post depth")[version].words().list() else {
+    panic("a depth is how much is in, and how much is showing")
+  }
+
+  expect length_in(inside) + length_in(outside) == post.length
+  rails = row(report, "Saddle on rails")[version]
+  slide = toward(rails, "forward") - toward(rails, "back")
+  expect (slide == 0) == (rails == "centred")
+  Seat { post, insertion: length_in(inside), slide }
+}
+
+// Returns the length that comes before a direction in a cell, or 0 if the cell doesn't name it.
+fn toward(cell: Str, direction: Str) -> Mm {
+  words = cell.words().map(word => word.trim_chars(ascii_set("(,)")))
+  at = words.find(direction) else return 0
+  length = length_in(words[at - 1])
+  expect length > 0
+  length
+}
+
+fn expect_miss(cell: Str, miss: Miss) {
+  expect length_in(cell) == miss.distance()
+  expect ((toward(cell, "forward") - toward(cell, "back")).units * 100 - miss.forward).abs() <= 50
+  expect ((toward(cell, "high") - toward(cell, "low")).units * 100 - miss.up).abs() <= 50
+}
+
+// The old calculator is made to propose the drawn setup, so that any setup gets printed. The rider
+// is the example's, so that it misses and the two columns differ.
+test "following the printed instructions gives the setup that was measured" (fitting: Fitting) {
+  var job = fitting.job()
+  job.rider = Rider { ..samples.example().rider, rail_travel: job.rider.rail_travel }
+  old_setup = fitting.setup()
+  OldCalculator.calculate.answer_next(:ok(Answer { setup: old_setup, believed_hands_miss: 0.0 }))
+  comparison = Comparison.of(job)
+  report = render(comparison)
+  for version, setup in [old_setup, comparison.new_setup] {
+    var measured = copy setup.cockpit else panic("the truck has a stem")
+    measured.spacers.sort_by(size => -size.thickness.units)
+    cockpit = read_cockpit(report, version, job.truck)
+    seat = read_seat(report, version, job.truck)
+    expect cockpit == measured and seat == setup.seat
+    expect_miss(row(report, "Hands miss by")[version], geometry.hands_miss(job, cockpit))
+    expect_miss(row(report, "Saddle misses by")[version], geometry.saddle_miss(job, seat))
+  }
+}
+
+test "a saddle is printed as forward, back or centred" {
+  (x, words) = each((-212, "5.0 forward"), (-217, "centred"), (-222, "5.0 back"))
+  var job = samples.example()
+  job.rider.saddle.x = Mm(x)
+  job.truck.posts = [samples.post("Setback 350")]
+  expect row(report_on(job), "Saddle on rails") == [words, words]
+}
+
+test "half a setup is shown, with dashes for the other half" {
+  var job = samples.example()
+  job.truck.stems = []
+  report = report_on(job)
+  expect row(report, "Spacers") == ["-", "-"] and row(report, "Hands miss by") == ["-", "-"]
+  expect read_seat(report, each(0, 1), job.truck) == samples.seat()
+  expect row(report, "Verdict") == ["no match", "no match"]
 }

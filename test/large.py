@@ -1,5 +1,5 @@
 #!/usr/bin/env python3
-"""Runs the built program on a truck far larger than any team's, and checks its hands by vectors."""
+"""Runs the built program on a truck far larger than any team's, and checks its report by vectors."""
 import cmath
 import json
 import math
@@ -39,4 +39,15 @@ for stem, stack, miss in zip(rows["Stem"], rows["Spacers"], rows["Hands miss by"
     distance = abs(hands - complex(rider["hands"]["x"], rider["hands"]["y"]))
 
     # The program works to a micron, and rounds up to a tenth of a millimetre.
+    assert -0.001 <= float(miss.split()[0]) - distance <= 0.101, report
+
+# Build each printed seat on an upright tube in the same way. The rails stay level.
+seat_rows = ["Post size", "Post depth", "Saddle on rails", "Saddle misses by"]
+for size, depth, rails, miss in zip(*(rows[label] for label in seat_rows), strict=True):
+    setback, showing = float(size.split()[-2]), float(depth.split()[-2])
+    slide = 0 if rails == "centred" else float(rails.split()[0]) * dict(forward=1, back=-1)[rails.split()[1]]
+    upright = complex(-setback, frame["seat_tube"] + showing)
+    tilt = cmath.rect(1, math.radians(90 - frame["seat_angle"]))
+    saddle = upright * tilt + complex(slide, rider["saddle_above_rails"])
+    distance = abs(saddle - complex(rider["saddle"]["x"], rider["saddle"]["y"]))
     assert -0.001 <= float(miss.split()[0]) - distance <= 0.101, report
