@@ -1,7 +1,7 @@
 import glue
 import ./job { Degrees, Rider, Truck }
 import ./old_calculator { Answer, OldCalculator }
-import ./samples { Fitting, Variation }
+import ./samples { Fitting, Variation, spacers }
 
 fn report_on(job: Job) -> Text { render(Comparison.of(job)) }
 
@@ -32,6 +32,64 @@ test "a flipped stem is shown with the angle that it has on the bike" {
   expect row(report, "Stem") == List.filled(2, Text("Alloy 110 (110.0 flipped to +6°)"))
   expect row(report, "Spacers") == ["none", "none"]
   expect report.contains("Both versions choose the same setup.")
+}
+
+// Returns the line that compares the versions, if the old calculator proposes `setup`.
+fn summary_against(job: Job, setup: Setup) -> Text {
+  OldCalculator.calculate.answer_next(:ok(Answer { setup, believed_hands_miss: none }))
+  report_on(job).lines().last() else panic("a report isn't empty")
+}
+
+test "the summary names each thing that differs, and nothing else" {
+  var cockpit = samples.cockpit(), seat = samples.seat(), changed = List<Str>()
+  if each(false, true) {
+    cockpit.stem = samples.stem("Track 130")
+    changed.push("stem")
+  }
+
+  if each(false, true) {
+    // One of these is another height, and the other is the same height from other spacers.
+    cockpit.spacers = [spacers(10, 2), spacers(5, 1), spacers(2.5, each(1, 2))]
+    cockpit.spacer_height = cockpit.spacers.sum(size => size.thickness * size.count)
+    changed.push("spacers")
+  }
+
+  if each(false, true) {
+    seat.post = samples.post("Inline 350")
+    changed.push("seat post")
+  }
+
+  if each(false, true) {
+    seat.insertion = 150.1
+    changed.push("post depth")
+  }
+
+  if each(false, true) {
+    seat.slide = 9
+    changed.push("saddle on rails")
+  }
+
+  expect summary_against(samples.example(), Setup { cockpit, seat })
+    == if changed.is_empty() {
+      "Both versions choose the same setup."
+    } else {
+      "The versions differ in: {changed.join(", ")}."
+    }
+}
+
+test "the same stem the other way up is a difference" {
+  var job = samples.example()
+  job.truck.stems[4].can_flip = true
+  cockpit = Cockpit { ..samples.cockpit(), stem: job.truck.stems[4], is_flipped: true }
+  expect summary_against(job, Setup { cockpit, seat: samples.seat() })
+    == "The versions differ in: stem."
+}
+
+test "a half that only one version proposes differs in all of its parts" {
+  expect summary_against(samples.example(), Setup { cockpit: none, seat: samples.seat() })
+    == "The versions differ in: stem, spacers."
+  expect summary_against(samples.example(), Setup { cockpit: samples.cockpit(), seat: none })
+    == "The versions differ in: seat post, post depth, saddle on rails."
 }
 
 test "posts that share a name are told apart by their size" {
@@ -74,8 +132,8 @@ test "the printed spacers add up, and the printed misses give the verdict" (vari
   job = variation.job()
   report = report_on(job)
   for version in 0..2 {
-    spacers = row(report, "Spacers")[version]
-    if spacers.cut_text(" = ") is (height, some(terms)) {
+    stack = row(report, "Spacers")[version]
+    if stack.cut_text(" = ") is (height, some(terms)) {
       total = terms.split_text(" + ").sum(term => {
         [count, "x", thickness] = term.words().list() else panic("a term is N x THICKNESS")
         length_in(thickness) * (count.to_int() else panic("it should be a count"))
@@ -110,12 +168,12 @@ fn read_cockpit(report: Str, version: Int, truck: Truck) -> Cockpit {
   }
 
   (height, some(terms)) = stack.cut_text(" = ") else panic("spacers are HEIGHT = TERMS")
-  spacers = terms.split_text(" + ").map(term => {
+  listed = terms.split_text(" + ").map(term => {
     [count, "x", thickness] = term.words().list() else panic("a term is N x THICKNESS")
-    samples.spacers(length_in(thickness), count.to_int() else panic("it should be a count"))
+    spacers(length_in(thickness), count.to_int() else panic("it should be a count"))
   })
 
-  Cockpit { stem, is_flipped, spacer_height: length_in(height), spacers }
+  Cockpit { stem, is_flipped, spacer_height: length_in(height), spacers: listed }
 }
 
 fn read_seat(report: Str, version: Int, truck: Truck) -> Seat {
