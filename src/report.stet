@@ -3,7 +3,8 @@ import printf
 import unicode
 import ./comparison { Comparison }
 import ./geometry { Miss, microns_per_tenth }
-import ./job { Job, Mm }
+import ./job { Job, Mm, Spacers, Thickness }
+import ./rules { number_of, tally }
 import ./setup { Cockpit, Seat, Setup }
 import ./verdict
 
@@ -124,9 +125,25 @@ fn remarks(comparison: Comparison) -> Text {
 fn differences(a: Setup, b: Setup) -> List<Str> {
   [
     ("stem", a.cockpit?.stem == b.cockpit?.stem and a.cockpit?.is_flipped == b.cockpit?.is_flipped),
-    ("spacers", a.cockpit?.spacers == b.cockpit?.spacers),
+    ("spacers", have_same_spacers(a, b)),
     ("seat post", a.seat?.post == b.seat?.post),
     ("post depth", a.seat?.insertion == b.seat?.insertion),
     ("saddle on rails", a.seat?.slide == b.seat?.slide),
   ].filter_map(((name, is_same)) => if is_same { none } else { name })
+}
+
+fn have_same_spacers(a: Setup, b: Setup) -> Bool {
+  if a.cockpit is some(first) and b.cockpit is some(second) {
+    return are_same_spacers(first.spacers, second.spacers)
+  }
+
+  a.cockpit is none and b.cockpit is none
+}
+
+// A size may be on several lines of the truck's file, so the same spacers can be listed
+// differently.
+fn are_same_spacers(a: [Spacers], b: [Spacers]) -> Bool {
+  claim result == every thickness: Thickness { number_of(a, thickness) == number_of(b, thickness) }
+
+  (a + b).all(size => tally(a, size.thickness) == tally(b, size.thickness))
 }

@@ -1,5 +1,5 @@
 import glue
-import ./job { Degrees, Rider, Truck }
+import ./job { Degrees, Rider, Target, Truck }
 import ./old_calculator { Answer, OldCalculator }
 import ./samples { Fitting, Variation, spacers }
 
@@ -77,6 +77,24 @@ test "the summary names each thing that differs, and nothing else" {
     }
 }
 
+// The old calculator takes both from the second line, and the new version one from each.
+test "the same spacers aren't a difference, whichever lines of the truck they come from" {
+  var job = samples.example()
+  job.rider.hands = Target { x: 484.6, y: 572.2, tolerance: 3 }
+  job.truck.spacers = [spacers(5, 1), spacers(5, 3)]
+  report = report_on(job)
+  expect row(report, "Spacers").all(cell => cell.starts_with("10.0 = "))
+  expect report.contains("Both versions choose the same setup.")
+
+  cockpit = Cockpit {
+    ..samples.cockpit(),
+    spacers: [spacers(5, 2), spacers(2.5, 0), spacers(10, 2)],
+  }
+
+  expect summary_against(samples.example(), Setup { cockpit, seat: samples.seat() })
+    == "Both versions choose the same setup."
+}
+
 test "the same stem the other way up is a difference" {
   var job = samples.example()
   job.truck.stems[4].can_flip = true
@@ -104,6 +122,7 @@ test "an empty truck matches nothing" {
   expect row(report, "Stem") == ["none in stock", "none in stock"]
   expect row(report, "Seat post") == ["none fits", "none fits"]
   expect row(report, "Verdict") == ["no match", "no match"]
+  expect report.ends_with("Both versions choose the same setup.\n")
 }
 
 test "nothing of a withheld setup is shown" {

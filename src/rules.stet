@@ -80,7 +80,7 @@ fn cockpit_fault(job: Job, cockpit: Cockpit) -> Fault? {
 }
 
 // A count has no upper limit, so the sum may not fit an Int.
-fn tally(spacers: [Spacers], thickness: Thickness) -> i128 {
+pub fn tally(spacers: [Spacers], thickness: Thickness) -> i128 {
   claim result == number_of(spacers, thickness)
 
   spacers.sum(size => i128(if size.thickness == thickness { size.count } else { 0 }))
