@@ -26,3 +26,38 @@ test "numbers that can't be right are refused" {
   expect complaint<Truck>(truck_json, `"count": 0`, `"count": -1`).starts_with(`"stems[2].count"`)
   expect complaint<Truck>(truck_json, "290", "351").contains("max_insertion <= length")
 }
+
+test "a number may be at its limit, and no further" {
+  (field, last_good, first_bad) = each(
+    (`"reach": 386`, "2000", "2000.1"),
+    (`"max_spacer_height": 40`, "0", "-0.1"),
+    (`"head_angle": 72.5`, "0.01", "0"),
+    (`"seat_angle": 74`, "90", "90.01"),
+    (`"seat_angle": 74`, "74.01", "74.001"),
+    (`"min_insertion": 90`, "240", "240.1"),
+    (`"max_insertion": 240`, "500", "500.1"),
+  )
+  name = field.cut(':').0
+  expect complaint<Frame>(frame_json, field, "{name}: {last_good}") == ""
+  expect complaint<Frame>(frame_json, field, "{name}: {first_bad}").contains(name.trim_chars(`"`))
+}
+
+test "a part's number may be at its limit, and no further" {
+  (field, last_good, first_bad) = each(
+    (`"angle": -17`, "-90", "-90.01"),
+    (`"angle": -17`, "90", "90.01"),
+    (`"setback": 25`, "-2000", "-2000.1"),
+    (`"min_insertion": 100`, "280", "280.1"),
+  )
+  name = field.cut(':').0
+  expect complaint<Truck>(truck_json, field, "{name}: {last_good}") == ""
+  expect complaint<Truck>(truck_json, field, "{name}: {first_bad}").contains(name.trim_chars(`"`))
+}
+
+test "a limit or a count that's left out isn't guessed" {
+  expect complaint<Frame>(frame_json, `"max_spacer_height": 40,`, "").contains("max_spacer_height")
+  expect complaint<Frame>(frame_json, `"min_insertion": 90,`, "").contains("min_insertion")
+  expect complaint<Truck>(truck_json, `"min_insertion": 100,`, "").contains("min_insertion")
+  expect complaint<Truck>(truck_json, `, "count": 0`, "").contains("count")
+  expect complaint<Rider>(rider_json, `, "tolerance": 3`, "").contains("tolerance")
+}

@@ -23,3 +23,11 @@ grep -q 'none in stock' out
 
 expect_exit 2 rider.json frame.json missing.json
 grep -q 'no such file or folder' err
+
+# A match that nobody could read mustn't exit with 0.
+if [ -c /dev/full ]; then
+  code=0
+  "$PROGRAM" rider.json frame.json truck.json > /dev/full 2> err || code=$?
+  [ "$code" = 2 ]
+  grep -q 'output was lost' err
+fi
