@@ -45,6 +45,8 @@ fn nearest_cockpit(job: Job) -> Cockpit? {
   }
 
   choices = stacks.buildable(job.truck.spacers, job.frame.max_spacer_height)
+
+  // Only a stack's height moves the hands, so it's enough to try one stack of each height.
   prove every other: Cockpit {
     if allows_cockpit(job, other) {
       any stack in choices { stack.height == other.spacer_height }
@@ -125,6 +127,8 @@ fn nearest_seat(job: Job) -> Seat? {
   } by {
     if nearest_with(job, other.post) is some(seat) {
       prove seats.has(seat)
+
+      // Depths are compared by their exact misses, and posts by their printed ones.
       geometry.rounding_keeps_order(saddle_miss(job, seat), saddle_miss(job, other))
     }
   }
@@ -160,6 +164,8 @@ fn nearest_with(job: Job, post: Post) -> Seat? {
     centred = geometry.centred_saddle_at(job, post, insertion).miss(job.rider.saddle)
     slide = nearest_slide(centred, job.rider.rail_travel)
     nearest = geometry.saddle_at(job, post, insertion, slide).miss(job.rider.saddle)
+
+    // No other slide comes nearer at this depth.
     prove every other: Seat {
       if other.post == post
           and allows_seat(job, other)

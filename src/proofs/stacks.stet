@@ -25,7 +25,6 @@ proof fn any_handful_can_be_made(spacers: [Spacers], stock: [Spacers]) {
     split_by_size(spacers, size.thickness)
     prove 0 <= needed <= 20_000
     rest = others + [Spacers { thickness: size.thickness, count: needed - supplied }]
-    prove total_tenths(rest) == total_tenths(spacers) - size.thickness.units * supplied
     prove every thickness: Thickness {
       number_of(rest, thickness) <= number_of(earlier, thickness)
     } by {
@@ -53,9 +52,6 @@ proof fn with_last_line(stock: [Spacers], tenths: Int, count: Int) {
 proof fn nothing_from_nothing(spacers: [Spacers], stock: [Spacers]) {
   require are_among(spacers, stock), stock.size == 0
   claim total_tenths(spacers) == 0
-
-  prove every size in spacers { size.count <= number_of(spacers, size.thickness) }
-  prove every size in spacers { size.count == 0 }
 }
 
 proof fn within_stock(spacers: [Spacers], stock: [Spacers], thickness: Thickness) {
@@ -120,7 +116,6 @@ proof fn all_are_topped(bases: [Stack?], best: [Stack?], size: Spacers, below: I
     if has_height(bases, raised(below, size, step)) {
       all_are_topped(bases, best, size, raised(below, size, step))
       prove is_topped(bases, best, size, raised(below, size, step), count - step)
-      prove raised(raised(below, size, step), size, count - step) == raised(below, size, count)
     }
   }
 }
