@@ -17,6 +17,7 @@ pub type Comparison {
   pub readonly new_setup: Setup,
 }
   claim allows(@job, @new_setup)
+  claim search.is_nearest(@job, @new_setup)
   claim if is_match(@job, @new_setup) returns false { search.has_no_match(@job) }
   claim if @old_outcome is :answered(answer) { allows(@job, answer.setup) }
 

@@ -9,6 +9,7 @@ import ./verdict { is_match }
 // No part moves both the hands and the saddle, so each half is chosen by itself.
 pub fn nearest_setup(job: Job) -> Setup {
   claim allows(job, result)
+  claim is_nearest(job, result)
   claim if is_match(job, result) returns false { has_no_match(job) }
 
   nearest = Setup { cockpit: nearest_cockpit(job), seat: nearest_seat(job) }
@@ -25,6 +26,22 @@ pub fn nearest_setup(job: Job) -> Setup {
   }
 
   nearest
+}
+
+// Neither half is left out if it can be fitted, and nothing that can be fitted comes nearer.
+pub spec fn is_nearest(job: Job, setup: Setup) -> Bool {
+  (every other: Cockpit {
+    if allows_cockpit(job, other) and hands_miss(job, other) returns theirs {
+      setup.cockpit is some(cockpit)
+        and (if hands_miss(job, cockpit) returns ours { ours.squared() <= theirs.squared() })
+    }
+  })
+    and (every other: Seat {
+      if allows_seat(job, other) and saddle_miss(job, other) returns theirs {
+        setup.seat is some(seat)
+          and (if saddle_miss(job, seat) returns ours { ours.distance() <= theirs.distance() })
+      }
+    })
 }
 
 // No way of fitting the truck's parts is a match.
