@@ -58,14 +58,29 @@ to two. Every field is required but `can_flip`.
 - The new version's setup uses only a stem, spacers and a post that are in stock. It keeps within the
   frame's spacer limit, the frame's and the post's insertion limits, and the saddle's rails. Its
   spacers add up exactly to its stated height.
-- Nothing is proved about the Python. Its setup is checked against those rules on every run, and it's
-  proved that only a setup that obeys them is kept for the report.
+- If any setup that obeys those rules is a match, the new version's is one. That covers every stem
+  either way up, every handful of spacers, and every post, depth and slide in steps of 0.1 mm.
+- Match or not, no such setup puts the hands nearer, or has a smaller printed miss at the saddle.
 - A setup's verdict is MATCH exactly when the places worked out for its hands and its saddle are both
   within tolerance.
+- Once there's a report, the exit code that's chosen is 1 exactly when the truck can't make a match.
+  It's 0 exactly when the new setup is a match and the old calculator's was kept.
+
+The proofs are about the setups and the places that are worked out for them. They stop short of the
+trigonometry and of the printed words. They also say nothing of a calculation that panics, as one
+would for a place over 20 m away. A test finds that the largest parts stay well inside that.
+
+## What's checked on every run
+Nothing is proved about the Python. Its setup is checked against the rules of stock, limits and adding
+up, and it's proved that only a setup that obeys them is kept for the report.
 
 ## What's only tested
-- Working out those places. The trigonometry uses floats, rounded to a micron. It's tested against
-  cases done by hand, a second calculation with vectors, and the old calculator where no spacers are used.
-- That the nearest setup is found, and so a match if there is one. It's tested against trying every
-  combination on small trucks.
-- Reading the files, laying out the report and the exit codes.
+- Working out the places. The trigonometry uses floats, rounded to a micron. It's tested against
+  cases done by hand, a second calculation with vectors, and the old calculator, both for the saddle
+  and for the hands where no spacers are used.
+- That the report prints the setups that were measured, each in its own column. Generated setups are
+  printed, read back from the words and measured again.
+- The line that says where the versions differ, for every combination of differences.
+- The ties that NOTES.md settles, and that a height is made from the fewest spacers.
+- Reading and refusing the files, the report's layout, exit codes 2 and 3, and that the program exits
+  with the code that was chosen.
