@@ -29,16 +29,12 @@ proof fn any_handful_can_be_made(spacers: [Spacers], stock: [Spacers]) {
       number_of(rest, thickness) <= number_of(earlier, thickness)
     } by {
       within_stock(spacers, stock, thickness)
-      prove number_of(stock, thickness)
-        == number_of(earlier, thickness) + if thickness == size.thickness { size.count } else { 0 }
       prove number_of(rest, thickness)
         == number_of(spacers, thickness) - if thickness == size.thickness { supplied } else { 0 }
     }
 
     any_handful_can_be_made(rest, earlier)
     with_last_line(stock, total_tenths(spacers), supplied)
-  } else {
-    nothing_from_nothing(spacers, stock)
   }
 }
 
@@ -47,11 +43,6 @@ proof fn with_last_line(stock: [Spacers], tenths: Int, count: Int) {
     and 0 <= count <= size.count
     and can_make(stock[..stock.size - 1], tenths - size.thickness.units * count)
   claim can_make(stock, tenths)
-}
-
-proof fn nothing_from_nothing(spacers: [Spacers], stock: [Spacers]) {
-  require are_among(spacers, stock), stock.size == 0
-  claim total_tenths(spacers) == 0
 }
 
 proof fn within_stock(spacers: [Spacers], stock: [Spacers], thickness: Thickness) {
