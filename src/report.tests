@@ -1,5 +1,5 @@
 import glue
-import ./job { Degrees, Rider, Target, Truck }
+import ./job { Degrees, Post, Rider, Stem, Target, Truck }
 import ./old_calculator { Answer, OldCalculator }
 import ./samples { Fitting, Variation, spacers }
 
@@ -114,6 +114,35 @@ test "posts that share a name are told apart by their size" {
   var job = samples.example()
   for edit post in job.truck.posts { post.name = "Team post" }
   expect row(report_on(job), "Post size") == List.filled(2, Text("27.2 x 350.0, 25.0 setback"))
+}
+
+// Returns the cells that tell a mechanic what to fit, if the old calculator proposes `setup`.
+fn instructions_for(job: Job, setup: Setup) -> List<Text> {
+  OldCalculator.calculate.answer_next(:ok(Answer { setup, believed_hands_miss: none }))
+  report = report_on(job)
+  expect row(report, "Verdict")[0] != "-"
+  table_rows = report.cut_text("New geometry\n").1 else panic("the table has a heading")
+  table_rows.cut_text("Hands miss by").0.lines().map(line => row(line, "")[0])
+}
+
+// On the example's 30 mm of spacers, the taller stem would put the hands 5 mm out.
+test "stems that share a name and a size are told apart by their clamps" {
+  var job = samples.example()
+  cockpit = samples.cockpit()
+  taller = Cockpit { ..cockpit, stem: Stem { ..cockpit.stem, clamp_height: 50 } }
+  job.truck.stems.push(taller.stem)
+  expect instructions_for(job, Setup { cockpit, seat: none })
+    != instructions_for(job, Setup { cockpit: taller, seat: none })
+}
+
+// Only one of them may be fitted as little as 110 mm deep.
+test "posts that share a name and a size are told apart by their limits" {
+  var job = samples.example()
+  seat = samples.seat()
+  stricter = Seat { ..seat, post: Post { ..seat.post, min_insertion: 120 } }
+  job.truck.posts.push(stricter.post)
+  expect instructions_for(job, Setup { cockpit: none, seat })
+    != instructions_for(job, Setup { cockpit: none, seat: stricter })
 }
 
 test "an empty truck matches nothing" {
