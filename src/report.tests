@@ -145,6 +145,55 @@ test "posts that share a name and a size are told apart by their limits" {
     != instructions_for(job, Setup { cockpit: none, seat: stricter })
 }
 
+// Each twin differs in any choice of the fields that bear on fitting it.
+test "stems are printed alike only if either can be fitted for the other" (
+  stem: Stem,
+  other: Stem,
+) {
+  first = Stem { ..stem, name: "Twin", count: 1 }
+  twin = Stem {
+    name: first.name,
+    length: each(stem.length, other.length),
+    angle: each(stem.angle, other.angle),
+    clamp_height: each(stem.clamp_height, other.clamp_height),
+    can_flip: each(false, true),
+    count: 1,
+  }
+
+  var job = samples.example()
+  job.truck = Truck { ..job.truck, stems: [first, twin], posts: [] }
+  printed = job.truck.stems.map(part => {
+    instructions_for(job, Setup {
+      cockpit: Cockpit { ..samples.cockpit(), stem: part },
+      seat: none,
+    })
+  })
+
+  expect (printed[0] == printed[1]) == (first == twin)
+}
+
+test "posts are printed alike only if either can be fitted for the other" (fitting: Fitting) {
+  seat = fitting.seat()
+  first = seat.post
+  twin = Post {
+    name: first.name,
+    diameter: first.diameter,
+    length: first.length + each(0, 0.1),
+    setback: each(first.setback, fitting.slide),
+    min_insertion: each(first.min_insertion, seat.insertion),
+    max_insertion: each(first.max_insertion, seat.insertion),
+    count: 1,
+  }
+
+  var job = fitting.job()
+  job.truck = Truck { stems: [], spacers: [], posts: [first, twin] }
+  printed = job.truck.posts.map(post => {
+    instructions_for(job, Setup { cockpit: none, seat: Seat { ..seat, post } })
+  })
+
+  expect (printed[0] == printed[1]) == (first == twin)
+}
+
 test "an empty truck matches nothing" {
   report =
     report_on(Job { ..samples.example(), truck: Truck { stems: [], spacers: [], posts: [] } })
