@@ -9,9 +9,6 @@
   A miss that equals it is within it.
 - **Does every stem and spacer fit every fork?** It's taken that they do. Only seat posts are matched
   to the frame by diameter.
-- **Can two different parts have the same name and size?** It's taken that they can't. The report
-  doesn't print a stem's clamp height or a post's own limits, so parts that differ only in those need
-  different names. A truck that names them alike isn't refused.
 
 ## Rules that must always hold
 1. I'm never told to fit a part that isn't in the truck, or more spacers of a size than it has.
@@ -31,6 +28,7 @@
 - Of equally near cockpits, the stem listed first wins, then unflipped, then the lower stack. Each
   height is made from the fewest spacers.
 - Of posts whose misses print alike, the one clamped nearest the middle of the rails wins.
+- Different parts may share a name. The report prints all that tells them apart.
 - A size of spacer may be on several lines of the truck's file. Their counts add up. The report may
   list it once for each line, but the versions differ in spacers only if the number of some size does.
 - A file is refused if it has an unknown field, too many decimal places, a length over 2,000 mm, a

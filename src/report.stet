@@ -3,17 +3,20 @@ import printf
 import unicode
 import ./comparison { Comparison }
 import ./geometry { Miss, microns_per_tenth }
-import ./job { Job, Mm, Spacers, Thickness }
+import ./job { Job, Mm, Spacers, Stem, Thickness }
 import ./rules { number_of, tally }
 import ./setup { Cockpit, Seat, Setup }
 import ./verdict
 
-// One version's cells. Those of a half that it doesn't propose stay as dashes.
+// One version's cells. Those of a half that it doesn't propose stay as dashes. Parts may share a
+// name, so each is printed with all that the truck's file says of it but its count.
 data Column {
   stem: Text = "-",
+  stem_clamp: Text = "-",
   spacers: Text = "-",
   post: Text = "-",
   post_size: Text = "-",
+  post_limits: Text = "-",
   insertion: Text = "-",
   slide: Text = "-",
   hands_miss: Text = "-",
@@ -28,9 +31,11 @@ pub fn render(comparison: Comparison) -> Text {
   rows: List<List<Text>> = [
     ["", "Old calculator", "New geometry"],
     ["Stem", before.stem, after.stem],
+    ["Stem clamp", before.stem_clamp, after.stem_clamp],
     ["Spacers", before.spacers, after.spacers],
     ["Seat post", before.post, after.post],
     ["Post size", before.post_size, after.post_size],
+    ["Post's own limits", before.post_limits, after.post_limits],
     ["Post depth", before.insertion, after.insertion],
     ["Saddle on rails", before.slide, after.slide],
     ["Hands miss by", before.hands_miss, after.hands_miss],
@@ -54,6 +59,7 @@ fn column(job: Job, setup: Setup) -> Column {
   var cells = Column { stem: "none in stock", post: "none fits" }
   if setup.cockpit is some(cockpit) {
     cells.stem = describe_stem(cockpit)
+    cells.stem_clamp = describe_clamp(cockpit.stem)
     cells.spacers = describe_spacers(cockpit)
     cells.hands_miss = describe_miss(geometry.hands_miss(job, cockpit))
   }
@@ -61,6 +67,7 @@ fn column(job: Job, setup: Setup) -> Column {
   if setup.seat is some(seat) {
     cells.post = seat.post.name
     cells.post_size = "{seat.post.diameter} x {seat.post.length}, {seat.post.setback} setback"
+    cells.post_limits = "{seat.post.min_insertion} to {seat.post.max_insertion} deep"
     cells.insertion = "{seat.insertion} in, {seat.post.length - seat.insertion} showing"
     cells.slide = directed(seat.slide, "forward", "back") else "centred"
     cells.saddle_miss = describe_miss(geometry.saddle_miss(job, seat))
@@ -76,6 +83,10 @@ fn describe_stem(cockpit: Cockpit) -> Text {
   sign = if angle > 0 { "+" } else { "" }
   way_up = if cockpit.is_flipped { "flipped to" } else { "at" }
   "{stem.name} ({stem.length} {way_up} {sign}{angle.text().without_trailing_zeros()}°)"
+}
+
+fn describe_clamp(stem: Stem) -> Text {
+  "{stem.clamp_height} high, {if stem.can_flip { "either" } else { "one" }} way up"
 }
 
 fn describe_spacers(cockpit: Cockpit) -> Text {

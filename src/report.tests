@@ -1,5 +1,5 @@
 import glue
-import ./job { Degrees, Post, Rider, Stem, Target, Truck }
+import ./job { Degrees, Post, Rider, Target, Truck }
 import ./old_calculator { Answer, OldCalculator }
 import ./samples { Fitting, Variation, spacers }
 
@@ -258,6 +258,9 @@ fn read_cockpit(report: Str, version: Int, truck: Truck) -> Cockpit {
 
   expect length_in(size) == stem.length
   expect angle == if is_flipped { -stem.angle } else { stem.angle }
+  clamp = row(report, "Stem clamp")[version]
+  expect length_in(clamp) == stem.clamp_height
+  expect clamp.ends_with(if stem.can_flip { "either way up" } else { "one way up" })
 
   stack = row(report, "Spacers")[version]
   if stack == "none" {
@@ -278,6 +281,8 @@ fn read_seat(report: Str, version: Int, truck: Truck) -> Seat {
   post = truck.posts.first_where(each_post => each_post.name == name) else panic("no such post")
   expect row(report, "Post size")[version]
     == "{post.diameter} x {post.length}, {post.setback} setback"
+  expect row(report, "Post's own limits")[version]
+    == "{post.min_insertion} to {post.max_insertion} deep"
 
   [inside, "in,", outside, "showing"] = row(report, "Post depth")[version].words().list() else {
     panic("a depth is how much is in, and how much is showing")
