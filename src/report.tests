@@ -95,6 +95,14 @@ test "the same spacers aren't a difference, whichever lines of the truck they co
     == "Both versions choose the same setup."
 }
 
+test "a saddle that's out of the rails' reach doesn't make the versions differ in depth" {
+  var job = samples.example()
+  job.rider.saddle.x = -232
+  report = report_on(job)
+  expect row(report, "Post depth") == List.filled(2, Text("149.2 in, 200.8 showing"))
+  expect report.contains("The versions differ in: stem.\n")
+}
+
 test "the same stem the other way up is a difference" {
   var job = samples.example()
   job.truck.stems[4].can_flip = true

@@ -31,3 +31,15 @@ test "a miss that equals the tolerance is a match, and one just over it isn't" {
   // This is 5.001 mm away, which would print as 5.0 if it were rounded to the nearest.
   expect not upright_match(Target { x: 511, y: 593.1, tolerance: 5 }, saddle)
 }
+
+test "the verdict is right even within a micron of the tolerance" {
+  // Without rounding, these are 3.000485 and 2.999746 mm from their targets.
+  var job = samples.example()
+  job.frame.head_angle = 73.5
+  job.rider.hands = Target { x: 491.7, y: 587.5, tolerance: 3 }
+  expect not is_match(job, whole_setup())
+
+  job.frame.head_angle = 72.5
+  job.rider.hands = Target { x: 491, y: 593.1, tolerance: 3 }
+  expect is_match(job, whole_setup())
+}
