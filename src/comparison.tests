@@ -1,5 +1,5 @@
 import glue
-import ./geometry { hands_miss, saddle_miss }
+import ./geometry { hands_miss }
 import ./samples { Variation }
 import ./setup { Cockpit }
 
@@ -19,23 +19,20 @@ test "the new version's hands are never further off than the old one's" (variati
   }
 }
 
-// Only the new version rounds to microns, which can move a distance by up to two of them.
 test "with no spacers, the two geometries agree about the hands" (variation: Variation) {
   job = Variation { ..variation, spacers: [0, 0, 0] }.job()
   (answer, new_setup) = both_versions(job)
   cockpit = new_setup.cockpit else return
   believed = answer.believed_hands_miss else panic("it has a stem too")
-  expect (F64(hands_miss(job, cockpit).squared()).sqrt() - believed * 1000.0).abs() <= 2.0
+  miss = hands_miss(job, cockpit)
+  millimetres = F64(miss.forward).hypot(F64(miss.up)) / F64(10 * geometry.microns_per_tenth)
+  expect (millimetres - believed).abs() <= 1e-8
 }
 
-// Those microns can also decide which tenth of a millimetre a miss is rounded up to.
-test "the two versions put the saddle equally near" (variation: Variation) {
-  job = variation.job()
-  (answer, new_setup) = both_versions(job)
-  expect (answer.setup.seat is none) == (new_setup.seat is none)
-  if answer.setup.seat is some(before) and new_setup.seat is some(after) {
-    expect 0 <= saddle_miss(job, before).distance() - saddle_miss(job, after).distance() <= 0.1
-  }
+// They differ only about spacers, so any other difference in a report would be a false one.
+test "the two versions choose the same seat" (variation: Variation) {
+  (answer, new_setup) = both_versions(variation.job())
+  expect answer.setup.seat == new_setup.seat
 }
 
 test "an old setup that breaks a rule is withheld" {
