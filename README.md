@@ -77,9 +77,9 @@ Nothing is proved about the Python. Its setup is checked against the rules of st
 up, and it's proved that only a setup that obeys them is kept for the report.
 
 ## What's only tested
-- Working out the places. The trigonometry uses floats, rounded to a micron. It's tested against
-  cases done by hand, a second calculation with vectors, and the old calculator, both for the saddle
-  and for the hands where no spacers are used.
+- Working out the places. The trigonometry uses floats, rounded to a picometre. It's tested against
+  cases done by hand, a second calculation with vectors, and the old calculator, which has to choose
+  the same seat, and put the hands in the same place where no spacers are used.
 - That the report prints the setups that were measured, each in its own column. Generated setups are
   printed, read back from the words and measured again.
 - That two stems or posts of one name are printed alike only if either can be fitted for the other.

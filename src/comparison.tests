@@ -25,7 +25,7 @@ test "with no spacers, the two geometries agree about the hands" (variation: Var
   cockpit = new_setup.cockpit else return
   believed = answer.believed_hands_miss else panic("it has a stem too")
   miss = hands_miss(job, cockpit)
-  millimetres = F64(miss.forward).hypot(F64(miss.up)) / F64(10 * geometry.microns_per_tenth)
+  millimetres = F64(miss.forward).hypot(F64(miss.up)) / 1e9
   expect (millimetres - believed).abs() <= 1e-8
 }
 

@@ -2,16 +2,17 @@
 import ./job { Job, Length, Mm, Offset, Post, Stem, Target, Frame }
 import ./setup { Cockpit, Seat }
 
-// Each point is rounded to a micron once, so that everything after the trigonometry is exact.
+// Each point is rounded once, so that everything after the trigonometry is exact. The unit is tiny
+// because near the best depth, a step of 0.1 mm can change the saddle's miss by under a nanometre.
 // A point is a few Lengths from the bottom bracket, and so well within twenty metres of it.
-const farthest = 20_000_000
-pub type Microns = Int where -farthest <= it <= farthest
-pub const microns_per_tenth = 100
+const farthest = 20_000_000_000_000
+pub type Picometres = Int where -farthest <= it <= farthest
+pub const picometres_per_tenth = 100_000_000
 
-pub data Point { x: Microns, y: Microns }
+pub data Point { x: Picometres, y: Picometres }
 
-fn microns(millimetres: F64) -> Microns {
-  (millimetres * 1000.0).round().to_int(-farthest, farthest) else panic("a bike fits in 20 m")
+fn picometres(millimetres: F64) -> Picometres {
+  (millimetres * 1e9).round().to_int(-farthest, farthest) else panic("a bike fits in 20 m")
 }
 
 // The headset cover, the spacers and the stem's clamp all lie along the steerer, which leans back.
@@ -22,8 +23,8 @@ pub fn hands_at(frame: Frame, stem: Stem, is_flipped: Bool, spacer_height: Lengt
   stem_angle = if is_flipped { -F64(stem.angle) } else { F64(stem.angle) }
   rise = (90.0 - F64(frame.head_angle) + stem_angle).to_radians()
   Point {
-    x: microns(F64(frame.reach) - up_steerer * head.cos() + F64(stem.length) * rise.cos()),
-    y: microns(F64(frame.stack) + up_steerer * head.sin() + F64(stem.length) * rise.sin()),
+    x: picometres(F64(frame.reach) - up_steerer * head.cos() + F64(stem.length) * rise.cos()),
+    y: picometres(F64(frame.stack) + up_steerer * head.sin() + F64(stem.length) * rise.sin()),
   }
 }
 
@@ -31,7 +32,7 @@ pub fn hands_at(frame: Frame, stem: Stem, is_flipped: Bool, spacer_height: Lengt
 // that the nearest slide can be worked out exactly from where the centred saddle is.
 pub fn saddle_at(job: Job, post: Post, insertion: Length, slide: Offset) -> Point {
   centred = centred_saddle_at(job, post, insertion)
-  Point { x: centred.x + slide.units * microns_per_tenth, y: centred.y }
+  Point { x: centred.x + slide.units * picometres_per_tenth, y: centred.y }
 }
 
 // The seat tube points at the bottom bracket, and a post's setback is square to it.
@@ -40,19 +41,19 @@ pub fn centred_saddle_at(job: Job, post: Post, insertion: Length) -> Point {
   up_tube = F64(job.frame.seat_tube + post.length - insertion)
   setback = F64(post.setback)
   Point {
-    x: microns(-up_tube * seat.cos() - setback * seat.sin()),
-    y: microns(up_tube * seat.sin() - setback * seat.cos() + F64(job.rider.saddle_above_rails)),
+    x: picometres(-up_tube * seat.cos() - setback * seat.sin()),
+    y: picometres(up_tube * seat.sin() - setback * seat.cos() + F64(job.rider.saddle_above_rails)),
   }
 }
 
-// How far a point is from its target, in microns.
+// How far a point is from its target, in picometres.
 pub data Miss { forward: Gap, up: Gap }
 pub type Gap = Int where -2 * farthest <= it <= 2 * farthest
 
 pub fn Point.miss(self, target: Target) -> Miss {
   Miss {
-    forward: @x - target.x.units * microns_per_tenth,
-    up: @y - target.y.units * microns_per_tenth,
+    forward: @x - target.x.units * picometres_per_tenth,
+    up: @y - target.y.units * picometres_per_tenth,
   }
 }
 
@@ -64,24 +65,33 @@ pub fn saddle_miss(job: Job, seat: Seat) -> Miss {
   saddle_at(job, seat.post, seat.insertion, seat.slide).miss(job.rider.saddle)
 }
 
-pub fn Miss.squared(self) -> Int { @forward * @forward + @up * @up }
+pub fn Miss.squared(self) -> i128 { i128(@forward) * @forward + i128(@up) * @up }
 
 // Rounds up, so that a miss that's outside a tolerance never prints as one that's inside it.
 pub fn Miss.distance(self) -> Mm {
   claim result >= 0
-  claim (result.units * 100) * (result.units * 100) >= @forward * @forward + @up * @up
+  claim (result.units * 100_000_000) * (result.units * 100_000_000)
+    >= @forward * @forward + @up * @up
   claim result == 0
-    or (result.units * 100 - 100) * (result.units * 100 - 100) < @forward * @forward + @up * @up
+    or ((result.units - 1) * 100_000_000) * ((result.units - 1) * 100_000_000)
+      < @forward * @forward + @up * @up
 
-  root = @squared().isqrt()
-  whole_microns = if root * root == @squared() { root } else { root + 1 }
-  Mm.units(whole_microns.ceil_div(microns_per_tenth))
+  square_tenth = picometres_per_tenth * picometres_per_tenth
+  square_tenths = Int((@squared() + square_tenth - 1) / square_tenth)
+  root = square_tenths.isqrt()
+  Mm.units(if root * root == square_tenths { root } else { root + 1 })
 }
 
 pub proof fn less_forward_is_nearer(a: Miss, b: Miss) {
   require -b.forward <= a.forward <= b.forward or b.forward <= a.forward <= -b.forward
   require a.up == b.up
   claim a.squared() <= b.squared()
+}
+
+pub proof fn rounding_keeps_limit(miss: Miss, limit: Length) {
+  claim (miss.distance() <= limit)
+    == (miss.squared()
+      <= (limit.units * picometres_per_tenth) * (limit.units * picometres_per_tenth))
 }
 
 pub proof fn rounding_keeps_order(a: Miss, b: Miss) {

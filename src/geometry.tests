@@ -16,23 +16,27 @@ fn slack_frame() -> Frame {
 const level_stem = Stem { name: "Level", length: 100, angle: -30, clamp_height: 20, count: 1 }
 
 test "the stem starts from the middle of its clamp, above the headset cover" {
-  expect hands_at(slack_frame(), level_stem, false, 0) == Point { x: 490_000, y: 517_321 }
+  expect hands_at(slack_frame(), level_stem, false, 0)
+    == Point { x: 490_000_000_000, y: 517_320_508_076 }
 }
 
 test "spacers move the hands back as well as up" {
-  expect hands_at(slack_frame(), level_stem, false, 40) == Point { x: 470_000, y: 551_962 }
+  expect hands_at(slack_frame(), level_stem, false, 40)
+    == Point { x: 470_000_000_000, y: 551_961_524_227 }
 }
 
 test "a flipped stem points as far above square as it did below" {
-  expect hands_at(slack_frame(), level_stem, true, 0) == Point { x: 440_000, y: 603_923 }
+  expect hands_at(slack_frame(), level_stem, true, 0)
+    == Point { x: 440_000_000_000, y: 603_923_048_454 }
 }
 
 test "the saddle follows the seat tube, the post's setback and the rails" {
   job = Job { ..samples.example(), frame: slack_frame() }
   inline_post = samples.post("Inline 350")
-  expect saddle_at(job, inline_post, 150, 0) == Point { x: -350_000, y: 648_218 }
-  expect saddle_at(job, inline_post, 150, 5) == Point { x: -345_000, y: 648_218 }
-  expect saddle_at(job, samples.post("Setback 350"), 150, 0) == Point { x: -371_651, y: 635_718 }
+  expect saddle_at(job, inline_post, 150, 0) == Point { x: -350_000_000_000, y: 648_217_782_649 }
+  expect saddle_at(job, inline_post, 150, 5) == Point { x: -345_000_000_000, y: 648_217_782_649 }
+  expect saddle_at(job, samples.post("Setback 350"), 150, 0)
+    == Point { x: -371_650_635_095, y: 635_717_782_649 }
 }
 
 test "spacers move the hands by their own height, and never forward" (
@@ -45,7 +49,7 @@ test "spacers move the hands by their own height, and never forward" (
   high = hands_at(frame, stem, is_flipped, height)
   moved = Miss { forward: high.x - low.x, up: high.y - low.y }
   expect moved.forward <= 0 and moved.up >= 0
-  expect (moved.squared().isqrt() - height.units * 100).abs() <= 2
+  expect (F64(moved.forward).hypot(F64(moved.up)) - F64(height) * 1e9).abs() <= 2.0
 }
 
 // The proofs leave out a call that panics, which these would do for a point over 20 m away.
@@ -69,10 +73,10 @@ test "the largest parts that a file can give have a place, at any angle" {
     hands_at(job.frame, stem, false, 2000),
     saddle_at(job, post, 0, each(-2000, 2000)),
   ] {
-    expect point.x.abs() <= 9_000_000 and point.y.abs() <= 9_000_000
+    expect point.x.abs() <= 9_000_000_000_000 and point.y.abs() <= 9_000_000_000_000
   }
 }
 
 expect Miss { forward: 0, up: 0 }.distance() == 0
-expect Miss { forward: -3000, up: 4000 }.distance() == 5
-expect Miss { forward: 3000, up: 1 }.distance() == 3.1
+expect Miss { forward: -3_000_000_000, up: 4_000_000_000 }.distance() == 5
+expect Miss { forward: 3_000_000_000, up: 1 }.distance() == 3.1

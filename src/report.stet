@@ -2,7 +2,7 @@
 import printf
 import unicode
 import ./comparison { Comparison }
-import ./geometry { Miss, microns_per_tenth }
+import ./geometry { Miss, picometres_per_tenth }
 import ./job { Job, Mm, Spacers, Stem, Thickness }
 import ./rules { number_of, tally }
 import ./setup { Cockpit, Seat, Setup }
@@ -105,8 +105,10 @@ fn describe_miss(miss: Miss) -> Text {
   "{miss.distance()} ({directions.join(", ")})"
 }
 
-fn nearest_tenth(microns: Int) -> Mm {
-  Mm.units(microns.sign() * ((microns.abs() + microns_per_tenth / 2) / microns_per_tenth))
+fn nearest_tenth(picometres: Int) -> Mm {
+  Mm.units(
+    picometres.sign() * ((picometres.abs() + picometres_per_tenth / 2) / picometres_per_tenth)
+  )
 }
 
 fn directed(length: Mm, positive: Str, negative: Str) -> Text? {

@@ -12,9 +12,13 @@ fn row(report: Str, label: Str) -> List<Text> {
 }
 
 expect describe_miss(Miss { forward: 0, up: 0 }) == "0.0"
-expect describe_miss(Miss { forward: 49, up: -49 }) == "0.1"
-expect describe_miss(Miss { forward: -3000, up: 4000 }) == "5.0 (3.0 back, 4.0 high)"
-expect describe_miss(Miss { forward: 50, up: -1049 }) == "1.1 (0.1 forward, 1.0 low)"
+expect describe_miss(Miss { forward: 49_999_999, up: -49_999_999 }) == "0.1"
+
+expect describe_miss(Miss { forward: -3_000_000_000, up: 4_000_000_000 })
+  == "5.0 (3.0 back, 4.0 high)"
+
+expect describe_miss(Miss { forward: 50_000_000, up: -1_049_999_999 })
+  == "1.1 (0.1 forward, 1.0 low)"
 
 test "the old calculator's belief doesn't make its setup a match" {
   report = report_on(samples.example())
@@ -314,8 +318,10 @@ fn toward(cell: Str, direction: Str) -> Mm {
 
 fn expect_miss(cell: Str, miss: Miss) {
   expect length_in(cell) == miss.distance()
-  expect ((toward(cell, "forward") - toward(cell, "back")).units * 100 - miss.forward).abs() <= 50
-  expect ((toward(cell, "high") - toward(cell, "low")).units * 100 - miss.up).abs() <= 50
+  forward = toward(cell, "forward") - toward(cell, "back")
+  up = toward(cell, "high") - toward(cell, "low")
+  expect (forward.units * 100_000_000 - miss.forward).abs() <= 50_000_000
+  expect (up.units * 100_000_000 - miss.up).abs() <= 50_000_000
 }
 
 // The old calculator is made to propose the drawn setup, so that any setup gets printed. The rider

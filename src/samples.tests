@@ -153,8 +153,8 @@ pub fn Fitting.job(self) -> Job {
 
 fn target_at(point: Point) -> Target {
   Target {
-    x: Mm.units((point.x + 50).floor_div(100)),
-    y: Mm.units((point.y + 50).floor_div(100)),
+    x: Mm.units((point.x + 50_000_000).floor_div(100_000_000)),
+    y: Mm.units((point.y + 50_000_000).floor_div(100_000_000)),
     tolerance: 0.1,
   }
 }

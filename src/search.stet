@@ -1,5 +1,5 @@
 // The new version: tries the truck's parts on the frame, and keeps those that come nearest.
-import ./geometry { Miss, hands_miss, microns_per_tenth, saddle_miss }
+import ./geometry { Miss, hands_miss, picometres_per_tenth, saddle_miss }
 import ./job { Job, Length, Mm, Offset, Post }
 import ./rules { allows, allows_cockpit, allows_seat }
 import ./setup { Cockpit, Seat, Setup }
@@ -76,7 +76,7 @@ fn nearest_cockpit(job: Job) -> Cockpit? {
     )
   }
 
-  var best: Cockpit? = none, best_squared = 0
+  var best: Cockpit? = none, best_squared: i128 = 0
   for at, stem in job.truck.stems {
     invariant if best is some(cockpit) { best_squared == hands_miss(job, cockpit).squared() }
     invariant every other: Cockpit {
@@ -165,7 +165,7 @@ fn nearest_with(job: Job, post: Post) -> Seat? {
   if post.count == 0 or post.diameter != job.frame.post_diameter { return none }
   least = max(job.frame.min_insertion, post.min_insertion)
   most = min(job.frame.max_insertion, post.max_insertion)
-  var best: Seat? = none, best_squared = 0
+  var best: Seat? = none, best_squared: i128 = 0
   for tenths in least.units..most.units + 1 {
     invariant if best is some(seat) { best_squared == saddle_miss(job, seat).squared() }
     invariant every other: Seat {
@@ -205,6 +205,6 @@ fn nearest_with(job: Job, post: Post) -> Seat? {
 
 // Slides the saddle toward its target, until it's there or the rails end.
 fn nearest_slide(centred: Miss, rail_travel: Length) -> Offset {
-  wanted = Mm.units((microns_per_tenth / 2 - centred.forward).floor_div(microns_per_tenth))
+  wanted = Mm.units((picometres_per_tenth / 2 - centred.forward).floor_div(picometres_per_tenth))
   wanted.clamp(-rail_travel, rail_travel)
 }

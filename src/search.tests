@@ -100,7 +100,7 @@ fn is_allowed(job: Job, cockpit: Cockpit?, seat: Seat?) -> Bool {
 
 test "no stem and spacers that may be fitted come nearer" (variation: Variation) {
   job = variation.job()
-  var misses = List<Int>()
+  var misses = List<i128>()
   for stem in job.truck.stems {
     for is_flipped in [false, true] {
       for handful in 0..27 {

@@ -3,11 +3,11 @@ import ./geometry { Point, hands_at, saddle_at }
 import ./job { Job, Target }
 import ./setup { Setup }
 
-// This is in microns, and has no square root or rounding of its own.
+// This is in picometres, and has no square root or rounding of its own.
 spec fn is_within(point: Point, target: Target) -> Bool {
-  forward = point.x - target.x.units * 100
-  up = point.y - target.y.units * 100
-  radius = target.tolerance.units * 100
+  forward = point.x - target.x.units * 100_000_000
+  up = point.y - target.y.units * 100_000_000
+  radius = target.tolerance.units * 100_000_000
   forward * forward + up * up <= radius * radius
 }
 
@@ -23,6 +23,11 @@ pub fn is_match(job: Job, setup: Setup) -> Bool {
       and is_within(saddle_at(job, seat.post, seat.insertion, seat.slide), job.rider.saddle))
 
   Setup { cockpit: some(cockpit), seat: some(seat) } = setup else return false
+  proof {
+    geometry.rounding_keeps_limit(geometry.hands_miss(job, cockpit), job.rider.hands.tolerance)
+    geometry.rounding_keeps_limit(geometry.saddle_miss(job, seat), job.rider.saddle.tolerance)
+  }
+
   geometry.hands_miss(job, cockpit).distance() <= job.rider.hands.tolerance
     and geometry.saddle_miss(job, seat).distance() <= job.rider.saddle.tolerance
 }

@@ -38,8 +38,8 @@ for stem, stack, miss in zip(rows["Stem"], rows["Spacers"], rows["Hands miss by"
     hands = complex(frame["reach"], frame["stack"]) + upright * tilt
     distance = abs(hands - complex(rider["hands"]["x"], rider["hands"]["y"]))
 
-    # The program works to a micron, and rounds up to a tenth of a millimetre.
-    assert -0.001 <= float(miss.split()[0]) - distance <= 0.101, report
+    # The program works to a picometre, and rounds up to a tenth of a millimetre.
+    assert -1e-8 <= float(miss.split()[0]) - distance <= 0.1 + 1e-8, report
 
 # Build each printed seat on an upright tube in the same way. The rails stay level.
 seat_rows = ["Post size", "Post depth", "Saddle on rails", "Saddle misses by"]
@@ -50,4 +50,4 @@ for size, depth, rails, miss in zip(*(rows[label] for label in seat_rows), stric
     tilt = cmath.rect(1, math.radians(90 - frame["seat_angle"]))
     saddle = upright * tilt + complex(slide, rider["saddle_above_rails"])
     distance = abs(saddle - complex(rider["saddle"]["x"], rider["saddle"]["y"]))
-    assert -0.001 <= float(miss.split()[0]) - distance <= 0.101, report
+    assert -1e-8 <= float(miss.split()[0]) - distance <= 0.1 + 1e-8, report
