@@ -24,6 +24,18 @@ grep -q 'none in stock' out
 expect_exit 2 rider.json frame.json missing.json
 grep -q 'no such file or folder' err
 
+# The Python needs minutes for a 2 m stack of shims, and the new version a moment. So a limit on
+# each process's CPU time kills only the Python, in the middle of its call.
+sed 's/"max_spacer_height": 40/"max_spacer_height": 2000/' frame.json > tall.json
+sed -e 's/"thickness": 10, "count": 2/"thickness": 0.1, "count": 20000/' \
+  -e 's/"thickness": 5, "count": 3/"thickness": 0.2, "count": 20000/' truck.json > shims.json
+(
+  ulimit -t 3
+  expect_exit 3 rider.json tall.json shims.json
+)
+grep -q 'MATCH' out
+grep -q 'The old calculator failed: it crashed' out
+
 # A match that nobody could read mustn't exit with 0.
 if [ -c /dev/full ]; then
   code=0
