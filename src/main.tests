@@ -1,5 +1,7 @@
+import glue
+import sim
 import system { FakeDisk, FakeEnv, FakeLog, FakeStdout }
-import ./old_calculator { OldCalculator }
+import ./old_calculator { Answer, OldCalculator }
 import ./samples { frame_json, rider_json, truck_json }
 
 const example_report: [u8] = embed "../examples/report.txt"
@@ -33,6 +35,28 @@ test "a match with nothing to compare it with exits with 3" {
   OldCalculator.calculate.answer_next(:timed_out)
   expect main() == 3 and Stdout.out.contains("MATCH")
   expect Stdout.out.ends_with("The old calculator failed: it took over a minute\n")
+}
+
+// The caller of a Python that has died gets a panic, and none of the port's answers.
+shared type DeadPython {}
+
+DeadPython is OldCalculator {
+  fn calculate(self, _job: Job) -> OldCalculator.calculate { panic("its process ended") }
+}
+
+test "however the Python fails, the new setup and its verdict are shown"
+    with OldCalculator = DeadPython {} {
+  sim.allow_panics(1)
+  error = glue.LibraryError { message: "division by zero" }
+  if each(false, true) {
+    OldCalculator.calculate.answer_next(each(:failed(error), :timed_out, :canceled, :malformed))
+  }
+
+  (tolerance, verdict_cell, code) = each(("3", "MATCH", 3), ("0.7", "no match", 1))
+  Env.arguments = ["rider", "frame", "truck"]
+  Fs.files["rider"] = rider_json.replace(`"tolerance": 3`, "\"tolerance\": {tolerance}")
+  expect main() == code and Stdout.out.contains("Track 120")
+  expect Stdout.out.contains("{verdict_cell}\n\nThe old calculator failed: ")
 }
 
 test "a missing file or operand, or files in the wrong order, exit with 2" {
