@@ -34,5 +34,5 @@
 - A file is refused if it has an unknown field, too many decimal places, a length over 2,000 mm, a
   tube angle that isn't above 0 and at most 90, a stem angle beyond 90 either way, or insertion limits
   that are out of order or longer than their tube or post.
-- The old calculator gets a minute. If it fails, runs out of time or breaks a rule, its column is
-  dashes, the report says why, and the new setup is still shown.
+- The old calculator gets a minute. If it fails, crashes, runs out of time or breaks a rule, its
+  column is dashes, the report says why, and the new setup is still shown.

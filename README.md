@@ -36,7 +36,7 @@ The old calculator, with upright spacers, expects its hands to miss by 1.6.
 |-|-|
 | 0 | The new setup is a match. |
 | 1 | It isn't. The nearest that the truck allows is shown. |
-| 2 | An argument or a file is wrong, or the report couldn't be written. |
+| 2 | An argument or a file is wrong, Python couldn't start, or the report couldn't be written. |
 | 3 | The new setup is a match, but the old calculator failed or its setup broke a rule. |
 
 ## The three files

@@ -1,4 +1,5 @@
 // Both versions' setups for one job. Nothing is proved about the Python, so its setup is checked.
+import tasks
 import ./job { Job }
 import ./old_calculator { Answer, OldCalculator }
 import ./rules { Fault, allows }
@@ -30,7 +31,12 @@ pub fn Comparison.of(job: Job) -> Comparison {
 fn ask_old_calculator(job: Job) -> OldOutcome {
   claim if result is :answered(answer) { allows(job, answer.setup) }
 
-  match OldCalculator.calculate(job) {
+  // If the Python's process dies, the call panics.
+  reply = tasks.isolated(() => OldCalculator.calculate(job)) catch tasks.StopReport(_) {
+    return :failed("it crashed")
+  }
+
+  match reply {
     :ok(answer) => {
       if rules.fault_in(job, answer.setup) is some(fault) { return :withheld(fault) }
       :answered(answer)
