@@ -28,6 +28,16 @@ test "the old calculator's belief doesn't make its setup a match" {
   expect report.ends_with("expects its hands to miss by 1.6.\n")
 }
 
+// With no spacers the two geometries agree, and these hands are 3.02 mm out.
+test "a miss that the old calculator expects outside the tolerance doesn't look inside it" {
+  var job = samples.example()
+  job.truck.spacers = []
+  job.rider.hands = Target { x: 490.6, y: 562.7, tolerance: 3 }
+  report = report_on(job)
+  expect row(report, "Hands miss by")[0] == "3.1 (3.0 back)"
+  expect report.ends_with("expects its hands to miss by 3.1.\n")
+}
+
 test "a flipped stem is shown with the angle that it has on the bike" {
   var job = samples.example()
   job.rider.hands.x = 478.5
