@@ -268,6 +268,32 @@ test "the printed spacers add up, and the printed misses give the verdict" (vari
   }
 }
 
+fn expect_belief_as_measured(job: Job) {
+  report = report_on(job)
+  measured = length_in(row(report, "Hands miss by")[0])
+  expect report.ends_with("expects its hands to miss by {measured}.\n")
+}
+
+test "with no spacers, the old calculator expects the miss that's measured" (variation: Variation) {
+  var job = Variation { ..variation, spacers: [0, 0, 0] }.job()
+  job.truck.stems[0].count = 1
+  expect_belief_as_measured(job)
+}
+
+// The hands are at (486, 563), so each miss is a whole number of tenths, which floats can't hold.
+test "an expected miss that needs no rounding gets none" {
+  var job = samples.example()
+  job.frame.head_angle = 90
+  job.truck = Truck {
+    stems: [Stem { ..samples.stem("Alloy 100"), angle: 0 }],
+    spacers: [],
+    posts: [],
+  }
+
+  job.rider.hands = Target { x: 486 + Mm.units(each(0..=30)), y: 563, tolerance: 3 }
+  expect_belief_as_measured(job)
+}
+
 // These follow a report's words as a mechanic would, and use none of the code that printed them.
 fn read_cockpit(report: Str, version: Int, truck: Truck) -> Cockpit {
   (name, some(size)) = row(report, "Stem")[version].cut_text(" (") else panic("a stem has a size")
