@@ -82,6 +82,13 @@ pub fn Miss.distance(self) -> Mm {
   Mm.units(if root * root == square_tenths { root } else { root + 1 })
 }
 
+// A miss that was worked out elsewhere, in millimetres.
+pub type RawDistance = F64 where 0.0 <= it <= 20_000.0
+
+pub fn round_as_miss(millimetres: RawDistance) -> Mm {
+  Miss { forward: picometres(millimetres), up: 0 }.distance()
+}
+
 pub proof fn less_forward_is_nearer(a: Miss, b: Miss) {
   require -b.forward <= a.forward <= b.forward or b.forward <= a.forward <= -b.forward
   require a.up == b.up

@@ -1,11 +1,12 @@
 // The mechanics' older calculator, legacy/bike_fit.py. old_calculator.py answers the port with it.
 import glue
+import ./geometry { RawDistance }
 import ./job { Job }
 import ./setup { Setup }
 
 pub data Answer {
   setup: Setup,
-  believed_hands_miss: F64?,  // in millimetres, by its own geometry
+  believed_hands_miss: RawDistance?,  // by its own geometry
 }
 
 pub port OldCalculator {

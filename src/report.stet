@@ -128,7 +128,7 @@ fn remarks(comparison: Comparison) -> Text {
 
       believed = answer.believed_hands_miss else return summary
       "{summary}The old calculator, with upright spacers, expects its hands to miss by"
-        + " {believed.to_fixed(1)}.\n"
+        + " {geometry.round_as_miss(believed)}.\n"
     }
     :withheld(fault) => "The old calculator's setup isn't shown, because {fault.message}.\n"
     :failed(reason) => "The old calculator failed: {printf.replace_control_chars(reason)}\n"
