@@ -9,6 +9,10 @@
   A miss that equals it is within it.
 - **Does every stem and spacer fit every fork?** It's taken that they do. Only seat posts are matched
   to the frame by diameter.
+- **Is the steerer long enough for any stem on top of the spacer limit?** It's taken that it is, since
+  a clamp's height doesn't count toward the limit. So a 60 mm clamp on the example's full 40 mm of
+  spacers can be a match, though a steerer that was cut for a 40 mm clamp would be 20 mm short. To
+  rule that out, the frame's file would need the steerer's length.
 
 ## Rules that must always hold
 1. I'm never told to fit a part that isn't in the truck, or more spacers of a size than it has.
@@ -22,7 +26,7 @@
 
 ## Other rules
 - A post's depth and the saddle's slide are set in steps of 0.1 mm, so rule 5 is about those steps.
-- The saddle is taken to be level, and a stem's clamp height doesn't count toward the spacer limit.
+- The saddle is taken to be level.
 - A miss is printed rounded up to 0.1 mm, so one outside the tolerance never looks inside it. Its
   forward and upward parts are rounded to the nearest, and left out if that's 0.
 - Of equally near cockpits, the stem listed first wins, then unflipped, then the lower stack. Each

@@ -85,6 +85,7 @@ up, and it's proved that only a setup that obeys them is kept for the report.
 - That two stems or posts of one name are printed alike only if either can be fitted for the other.
 - The line that says where the versions differ, for every combination of differences.
 - That the miss which the old calculator expects is rounded as the measured ones are.
+- That the new setup is still shown when the old calculator fails or crashes.
 - The ties that NOTES.md settles, and that a height is made from the fewest spacers.
 - Reading and refusing the files, the report's layout, exit codes 2 and 3, and that the program exits
   with the code that was chosen.
