@@ -1,14 +1,6 @@
 # Notes
 
 ## Open questions about the spec
-- **Is this the calculator that the mechanics use?** None was supplied, so legacy/bike_fit.py was
-  written from the spec's words. Its one mistake is that spacers rise vertically.
-- **Where are "the hands"?** At the centre of the handlebar clamp, so the spare bike has to carry the
-  rider's own model of handlebar, and of saddle.
-- **What shape is a tolerance?** A straight-line distance, one for the hands and one for the saddle.
-  A miss that equals it is within it.
-- **Does every stem and spacer fit every fork?** It's taken that they do. Only seat posts are matched
-  to the frame by diameter.
 - **Is the steerer long enough for any stem on top of the spacer limit?** It's taken that it is, since
   a clamp's height doesn't count toward the limit. So a 60 mm clamp on the example's full 40 mm of
   spacers can be a match, though a steerer that was cut for a 40 mm clamp would be 20 mm short. To
@@ -25,6 +17,14 @@
    tube, whatever the old calculator believes.
 
 ## Other rules
+- The old calculator to compare with is legacy/bike_fit.py, which was written from the spec's words.
+  Its one mistake of geometry is that spacers rise vertically.
+- The hands are the centre of the handlebar clamp, so the spare bike has to carry the rider's own
+  model of handlebar, and of saddle.
+- A tolerance is a straight-line distance, one for the hands and one for the saddle. A miss that
+  equals it is within it.
+- Every stem and spacer in the truck is taken to suit the fork's diameter. Only seat posts are matched
+  to the frame by diameter.
 - A post's depth and the saddle's slide are set in steps of 0.1 mm, so rule 5 is about those steps.
 - The saddle is taken to be level.
 - A miss is printed rounded up to 0.1 mm, so one outside the tolerance never looks inside it. Its
