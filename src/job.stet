@@ -34,6 +34,7 @@ pub data Frame {
   head_angle: TubeAngle,
   headset_cover: Length,  // its height, under any spacers
   max_spacer_height: Length,
+  steerer_length: Length?,  // how much of it stands out of the head tube
   seat_angle: TubeAngle,
   seat_tube: Length,  // from the bottom bracket to the top of the collar
   post_diameter: Length,
@@ -68,5 +69,5 @@ pub data Post {
 } where min_insertion <= max_insertion <= length, "needs min_insertion <= max_insertion <= length"
 
 pub Rider is Json
-pub Frame is Json
+pub Frame is Json { null_is_none = false }
 pub Truck is Json

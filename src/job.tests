@@ -42,6 +42,27 @@ test "a number may be at its limit, and no further" {
   expect complaint<Frame>(frame_json, field, "{name}: {first_bad}").contains(name.trim_chars(`"`))
 }
 
+test "a steerer's length may be left out" {
+  expect samples.example().frame.steerer_length is none
+  expect json.decode_strict<Frame>(samples.frame_json_with_steerer("74.9")).steerer_length == 74.9
+}
+
+test "a steerer's length is refused just as the reach is" {
+  (value, is_good) = each(
+    ("0", true),
+    ("2000", true),
+    ("-1", false),
+    ("-0.1", false),
+    ("2000.1", false),
+    ("85.05", false),
+    ("true", false),
+    ("null", false),
+  )
+  of_steerer = complaint<Frame>(samples.frame_json_with_steerer("85"), "85", value)
+  expect of_steerer.is_empty() == is_good
+  expect of_steerer.replace("steerer_length", "reach") == complaint<Frame>(frame_json, "386", value)
+}
+
 test "a part's number may be at its limit, and no further" {
   (field, last_good, first_bad) = each(
     (`"angle": -17`, "-90", "-90.01"),

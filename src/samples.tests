@@ -11,6 +11,10 @@ pub const rider_json: [u8] = embed "../examples/rider.json"
 pub const frame_json: [u8] = embed "../examples/frame.json"
 pub const truck_json: [u8] = embed "../examples/truck.json"
 
+pub fn frame_json_with_steerer(length: Str) -> List<u8> {
+  frame_json.replace(`"reach"`, "\"steerer_length\": {length}, \"reach\"")
+}
+
 pub fn example() -> Job {
   Job {
     rider: json.decode_strict<Rider>(rider_json),
