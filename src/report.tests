@@ -396,3 +396,13 @@ test "half a setup is shown, with dashes for the other half" {
   expect read_seat(report, each(0, 1), job.truck) == samples.seat()
   expect row(report, "Verdict") == ["no match", "no match"]
 }
+
+test "a stem isn't raised off the steerer to make a match" {
+  report = report_on(samples.tall_stem_job())
+  expect row(report, "Spacers") == ["-", "20.0 = 2 x 10.0"]
+  expect row(report, "Hands miss by") == ["-", "19.5 (5.6 forward, 18.6 low)"]
+  expect row(report, "Verdict") == ["-", "no match"]
+  expect report.ends_with(
+    "\nThe old calculator's setup isn't shown, because its stem is too high for the steerer.\n"
+  )
+}

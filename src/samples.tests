@@ -47,6 +47,16 @@ pub fn seat() -> Seat {
   Seat { post: post("Setback 350"), insertion: 150, slide: -9 }
 }
 
+// On the frame's full 40 mm of spacers, this stem would suit these hands. But with the 8 mm cover,
+// its top would be 23 mm above the steerer's.
+pub fn tall_stem_job() -> Job {
+  var job = example()
+  job.rider.hands = Target { x: 483, y: 610, tolerance: 3 }
+  job.frame.steerer_length = 85
+  job.truck.stems = [Stem { ..stem("Track 120"), name: "Tall 120", clamp_height: 60 }]
+  job
+}
+
 // Generated jobs vary the example by these, so that their parts come near the targets.
 pub type Nudge = Int where -40 <= it <= 40
 pub type Few = Int where 0 <= it <= 2
