@@ -21,6 +21,16 @@ pub type Comparison {
   claim search.is_nearest(@job, @new_setup)
   claim if is_match(@job, @new_setup) returns false { search.has_no_match(@job) }
   claim if @old_outcome is :answered(answer) { allows(@job, answer.setup) }
+  claim overhang_tenths(@job, @new_setup) <= 30
+  claim if @old_outcome is :answered(answer) { overhang_tenths(@job, answer.setup) <= 30 }
+
+// How much of the stem's clamp would grip nothing, once the listed spacers are on the fork.
+spec fn overhang_tenths(job: Job, setup: Setup) -> Int {
+  cockpit = setup.cockpit else return 0
+  steerer = job.frame.steerer_length else return 0
+  bare = steerer.units - job.frame.headset_cover.units - rules.total_tenths(cockpit.spacers)
+  cockpit.stem.clamp_height.units - bare
+}
 
 pub fn Comparison.of(job: Job) -> Comparison {
   claim result.job == job

@@ -1,7 +1,7 @@
 import glue
 import ./job { Degrees, Post, Rider, Target, Truck }
 import ./old_calculator { Answer, OldCalculator }
-import ./samples { Fitting, Variation, spacers }
+import ./samples { Fitting, Fork, Variation, spacers }
 
 fn report_on(job: Job) -> Text { render(Comparison.of(job)) }
 
@@ -405,4 +405,36 @@ test "a stem isn't raised off the steerer to make a match" {
   expect report.ends_with(
     "\nThe old calculator's setup isn't shown, because its stem is too high for the steerer.\n"
   )
+}
+
+// Returns the height of the stem's top above the head tube, if a column has a stem.
+fn printed_top(job: Job, report: Str, version: Int) -> Mm? {
+  if row(report, "Spacers")[version] == "-" { return none }
+  cockpit = read_cockpit(report, version, job.truck)
+  stack = cockpit.spacers.sum(size => size.thickness * size.count)
+  job.frame.headset_cover + stack + cockpit.stem.clamp_height
+}
+
+test "each column keeps its stem unless the steerer can't hold it" (
+  variation: Variation,
+  fork: Fork,
+) {
+  var job = variation.job_with(fork)
+  steerer = job.frame.steerer_length else panic("a fork has a length")
+  report = report_on(job)
+  job.frame.steerer_length = none
+  unlimited = report_on(job)
+  for version in 0..2 {
+    if printed_top(job, report, version) is some(top) { expect top <= steerer + 3 }
+
+    if printed_top(job, unlimited, version) is some(top) and top > steerer + 3 {
+      if version == 0 {
+        expect report.ends_with("its stem is too high for the steerer.\n")
+      }
+    } else {
+      for label in ["Stem", "Spacers", "Verdict"] {
+        expect row(report, label)[version] == row(unlimited, label)[version]
+      }
+    }
+  }
 }

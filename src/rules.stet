@@ -1,5 +1,5 @@
 // What a setup has to obey before a mechanic may see it, whichever version proposed it.
-import ./job { Job, Spacers, Thickness }
+import ./job { Frame, Job, Spacers, Thickness }
 import ./setup { Cockpit, Seat, Setup }
 
 pub spec fn number_of(spacers: [Spacers], thickness: Thickness) -> Int {
@@ -17,6 +17,12 @@ pub spec fn are_among(spacers: [Spacers], stock: [Spacers]) -> Bool {
   }
 }
 
+// A stem's top may be 3 mm above the steerer's, which leaves the usual gap under the top cap.
+pub spec fn is_on_steerer(frame: Frame, cockpit: Cockpit) -> Bool {
+  steerer = frame.steerer_length else return true
+  frame.headset_cover + cockpit.spacer_height + cockpit.stem.clamp_height <= steerer + 3
+}
+
 pub spec fn allows_cockpit(job: Job, cockpit: Cockpit) -> Bool {
   job.truck.stems.has(cockpit.stem)
     and cockpit.stem.count >= 1
@@ -24,6 +30,7 @@ pub spec fn allows_cockpit(job: Job, cockpit: Cockpit) -> Bool {
     and are_among(cockpit.spacers, job.truck.spacers)
     and total_tenths(cockpit.spacers) == cockpit.spacer_height.units
     and cockpit.spacer_height <= job.frame.max_spacer_height
+    and is_on_steerer(job.frame, cockpit)
 }
 
 pub spec fn allows_seat(job: Job, seat: Seat) -> Bool {

@@ -94,6 +94,20 @@ pub fn Variation.job(self) -> Job {
   job
 }
 
+pub type Steps = Int where 0 <= it <= 24
+
+// Gives a Variation a steerer, and stems of several heights. Each length moves in steps of the
+// thinnest spacer, so a stem's top is often exactly at its limit, or 0.1 mm to either side.
+pub data Fork { steerer: Steps, hair: Few, cover: Few, clamps: [Few; 6] }
+
+pub fn Variation.job_with(self, fork: Fork) -> Job {
+  var job = @job()
+  job.frame.steerer_length = Mm.units(299 + fork.steerer * 25 + fork.hair)
+  job.frame.headset_cover += Mm.units(fork.cover * 25)
+  for index, size in fork.clamps { job.truck.stems[index].clamp_height = Mm(30 + size * 15) }
+  job
+}
+
 // These are far wider than any bike's, but keep each target within a file's 2,000 mm.
 pub type Span = Mm where 0 <= it <= 400
 pub type Depth = Mm where 0 <= it <= 1000

@@ -1,5 +1,5 @@
 import ./job { Stem, StemAngle, Target }
-import ./samples { Fitting, Variation, spacers }
+import ./samples { Fitting, Fork, Variation, spacers }
 
 test "the example needs a longer stem, since its spacers take the hands back" {
   expect nearest_setup(samples.example())
@@ -93,13 +93,14 @@ test "a rider who was measured on the truck's own parts is matched" (fitting: Fi
   expect is_match(job, nearest_setup(job))
 }
 
-// The two models list setups blindly, and leave it to the rules to say which may be fitted.
+// The two models list setups blindly, and but for the steerer leave it to the rules to say which
+// may be fitted.
 fn is_allowed(job: Job, cockpit: Cockpit?, seat: Seat?) -> Bool {
   rules.fault_in(job, Setup { cockpit, seat }) is none
 }
 
-test "no stem and spacers that may be fitted come nearer" (variation: Variation) {
-  job = variation.job()
+test "no stem and spacers that may be fitted come nearer" (variation: Variation, fork: Fork) {
+  job = each(variation.job(), variation.job_with(fork))
   var misses = List<i128>()
   for stem in job.truck.stems {
     for is_flipped in [false, true] {
@@ -107,6 +108,8 @@ test "no stem and spacers that may be fitted come nearer" (variation: Variation)
         stack = [spacers(10, handful / 9), spacers(5, handful / 3 % 3), spacers(2.5, handful % 3)]
         spacer_height = stack.sum(size => size.thickness * size.count)
         cockpit = Cockpit { stem, is_flipped, spacer_height, spacers: copy stack[..] }
+        top = job.frame.headset_cover + spacer_height + stem.clamp_height
+        if job.frame.steerer_length is some(steerer) and top - steerer > 3 { continue }
         if is_allowed(job, cockpit, none) {
           misses.push(geometry.hands_miss(job, cockpit).squared())
         }
