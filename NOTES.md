@@ -1,10 +1,9 @@
 # Notes
 
 ## Open questions about the spec
-- **Is the steerer long enough for any stem on top of the spacer limit?** It's taken that it is, since
-  a clamp's height doesn't count toward the limit. So a 60 mm clamp on the example's full 40 mm of
-  spacers can be a match, though a steerer that was cut for a 40 mm clamp would be 20 mm short. To
-  rule that out, the frame's file would need the steerer's length.
+- **What if the steerer stands above the stem?** Any length is allowed there, so the mechanic has to
+  put spacers on top of the stem, or cut the steerer. The report doesn't list those spacers, or check
+  that the truck has any left for it.
 
 ## Rules that must always hold
 1. I'm never told to fit a part that isn't in the truck, or more spacers of a size than it has.
@@ -12,8 +11,10 @@
    further than the frame or the post allows.
 3. The spacers that are listed add up exactly to the height that's stated.
 4. A setup that puts the hands or the saddle outside the rider's tolerance is never called a match.
-5. If the truck's parts can make a match, the new version finds one.
-6. Both versions' setups are held to rules 1 to 4, and measured with spacers that follow the tilted
+5. Where the frame gives its steerer's length, I'm never told to fit a stem whose top is more than
+   3.0 mm above the steerer's.
+6. If the truck's parts can make a match that the steerer can hold, the new version finds one.
+7. Both versions' setups are held to rules 1 to 5, and measured with spacers that follow the tilted
    tube, whatever the old calculator believes.
 
 ## Other rules
@@ -25,7 +26,7 @@
   equals it is within it.
 - Every stem and spacer in the truck is taken to suit the fork's diameter. Only seat posts are matched
   to the frame by diameter.
-- A post's depth and the saddle's slide are set in steps of 0.1 mm, so rule 5 is about those steps.
+- A post's depth and the saddle's slide are set in steps of 0.1 mm, so rule 6 is about those steps.
 - The saddle is taken to be level.
 - A miss is printed rounded up to 0.1 mm, so one outside the tolerance never looks inside it. Its
   forward and upward parts are rounded to the nearest, and left out if that's 0.
@@ -35,8 +36,12 @@
 - Different parts may share a name. The report prints all that tells them apart.
 - A size of spacer may be on several lines of the truck's file. Their counts add up. The report may
   list it once for each line, but the versions differ in spacers only if the number of some size does.
-- A file is refused if it has an unknown field, too many decimal places, a length over 2,000 mm, a
-  tube angle that isn't above 0 and at most 90, a stem angle beyond 90 either way, or insertion limits
-  that are out of order or longer than their tube or post.
+- If stems are in stock but the steerer can't hold any, even with no spacers, the stem's cell reads
+  `none fits`. With no stem in stock, it reads `none in stock`. The cells that depend on it are dashes.
+- A file is refused if it has an unknown field, a null, too many decimal places, a length over
+  2,000 mm, a tube angle that isn't above 0 and at most 90, a stem angle beyond 90 either way, or
+  insertion limits that are out of order or longer than their tube or post.
 - The old calculator gets a minute. If it fails, crashes, runs out of time or breaks a rule, its
   column is dashes, the report says why, and the new setup is still shown.
+- The old calculator knows nothing of steerers. If its setup breaks both the spacer limit and the
+  steerer's, the spacer limit is the reason that's given.

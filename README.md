@@ -41,7 +41,7 @@ The old calculator, with upright spacers, expects its hands to miss by 1.6.
 
 ## The three files
 Start from those in examples/. Lengths are millimetres to one decimal place, and angles are degrees
-to two. Every field is required but `can_flip`.
+to two. Every field is required but `can_flip` and `steerer_length`.
 
 - **Rider.** `hands` is the centre of the handlebar clamp, and `saddle` is the top of the saddle above
   the middle of its rails. Each has an `x` ahead of the bottom bracket (negative behind it), a `y`
@@ -50,7 +50,10 @@ to two. Every field is required but `can_flip`.
 - **Frame.** `reach`, `stack` and the two angles are as on a geometry chart. `headset_cover` is the
   cover's height, and `max_spacer_height` is what may go between it and the stem. `seat_tube` runs
   from the bottom bracket to the top of the collar. A post has to have the `post_diameter`, and be
-  between `min_insertion` and `max_insertion` deep.
+  between `min_insertion` and `max_insertion` deep. `steerer_length` is how much steerer stands out
+  of the top of the head tube, measured along it. The cover, the spacers and the stem's clamp together
+  may be at most 3.0 more than that, which is the usual gap under the top cap. **If it's left out, the
+  mechanic has to check the steerer by eye,** since a MATCH may then stand higher than the fork can hold.
 - **Truck.** Each of its `stems`, `spacers` and `posts` has a `count` in stock. A stem's `angle` is
   from square to the steerer, negative for down, and `clamp_height` is how much steerer it covers.
   It's tried upside down only if it says `can_flip`. A post's `length` runs from its foot to the
@@ -59,7 +62,8 @@ to two. Every field is required but `can_flip`.
 ## What's proved
 - The new version's setup uses only a stem, spacers and a post that are in stock. It keeps within the
   frame's spacer limit, the frame's and the post's insertion limits, and the saddle's rails. Its
-  spacers add up exactly to its stated height.
+  spacers add up exactly to its stated height. Where the frame gives its steerer's length, its stem's
+  top is at most 3.0 above the steerer's.
 - If any setup that obeys those rules is a match, the new version's is one. That covers every stem
   either way up, every handful of spacers, and every post, depth and slide in steps of 0.1 mm.
 - Match or not, no such setup puts the hands nearer, or has a smaller printed miss at the saddle.
@@ -73,8 +77,8 @@ trigonometry and of the printed words. They also say nothing of a calculation th
 would for a place over 20 m away. A test finds that the largest parts stay well inside that.
 
 ## What's checked on every run
-Nothing is proved about the Python. Its setup is checked against the rules of stock, limits and adding
-up, and it's proved that only a setup that obeys them is kept for the report.
+Nothing is proved about the Python. Its setup is checked against the rules of stock, limits, the
+steerer and adding up, and it's proved that only a setup that obeys them is kept for the report.
 
 ## What's only tested
 - Working out the places. The trigonometry uses floats, rounded to a picometre. It's tested against
@@ -85,6 +89,8 @@ up, and it's proved that only a setup that obeys them is kept for the report.
 - That two stems or posts of one name are printed alike only if either can be fitted for the other.
 - The line that says where the versions differ, for every combination of differences.
 - That the miss which the old calculator expects is rounded as the measured ones are.
+- Whether a missing stem reads `none fits` or `none in stock`, and which reason is given for an old
+  setup that's withheld.
 - That the new setup is still shown when the old calculator fails or crashes.
 - The ties that NOTES.md settles, and that a height is made from the fewest spacers.
 - Reading and refusing the files, the report's layout, exit codes 2 and 3, and that the program exits

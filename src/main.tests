@@ -37,6 +37,32 @@ test "a match with nothing to compare it with exits with 3" {
   expect Stdout.out.ends_with("The old calculator failed: it took over a minute\n")
 }
 
+test "a steerer that's just long enough changes nothing" {
+  Env.arguments = ["rider", "frame", "truck"]
+  Fs.files["frame"] = samples.frame_json_with_steerer("75")
+  expect main() == 0 and Stdout.out == example_report
+}
+
+// Without the top 2.5 mm of spacers, the hands miss by 3.1.
+test "an old setup that's off the steerer exits with 3, or with 1 if there's no match" {
+  (tolerance, verdict_cell, code) = each(("3.1", "MATCH", 3), ("3", "no match", 1))
+  Env.arguments = ["rider", "frame", "truck"]
+  Fs.files["rider"] = rider_json.replace(`"tolerance": 3`, "\"tolerance\": {tolerance}")
+  Fs.files["frame"] = samples.frame_json_with_steerer("74.9")
+  expect main() == code and Stdout.out.contains("27.5 = 2 x 10.0 + 1 x 5.0 + 1 x 2.5\n")
+  expect Stdout.out.ends_with(
+    "{verdict_cell}\n\nThe old calculator's setup isn't shown,"
+      + " because its stem is too high for the steerer.\n"
+  )
+}
+
+test "a steerer's length that can't be right exits with 2" {
+  Env.arguments = ["rider", "frame", "truck"]
+  Fs.files["frame"] = samples.frame_json_with_steerer("-1")
+  expect main() == 2 and Stdout.out == ""
+  expect Log.lines.any(line => line.contains("steerer_length"))
+}
+
 // The caller of a Python that has died gets a panic, and none of the port's answers.
 shared type DeadPython {}
 

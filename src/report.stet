@@ -56,7 +56,12 @@ fn heading(job: Job) -> Text {
 fn column(job: Job, setup: Setup) -> Column {
   claim (result.verdict == "MATCH") == verdict.is_match(job, setup)
 
-  var cells = Column { stem: "none in stock", post: "none fits" }
+  has_stems = job.truck.stems.any(stem => stem.count > 0)
+  var cells = Column {
+    stem: if has_stems { "none fits" } else { "none in stock" },
+    post: "none fits",
+  }
+
   if setup.cockpit is some(cockpit) {
     cells.stem = describe_stem(cockpit)
     cells.stem_clamp = describe_clamp(cockpit.stem)

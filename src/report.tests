@@ -407,6 +407,48 @@ test "a stem isn't raised off the steerer to make a match" {
   )
 }
 
+test "without a steerer's length, only the spacer limit stops a tall stem" {
+  var job = samples.tall_stem_job()
+  job.frame.steerer_length = none
+  report = report_on(job)
+  expect row(report, "Spacers")
+    == ["37.5 = 2 x 10.0 + 3 x 5.0 + 1 x 2.5", "40.0 = 2 x 10.0 + 3 x 5.0 + 2 x 2.5"]
+  expect row(report, "Verdict") == ["MATCH", "MATCH"]
+}
+
+test "a stem that's further off is the match if the steerer can't hold the nearest" {
+  var job = samples.tall_stem_job()
+  job.rider.hands.x = 484
+  job.truck.stems.push(Stem { ..samples.stem("Track 120"), name: "Road 120", angle: -10 })
+  report = report_on(job)
+  expect row(report, "Stem") == ["-", "Road 120 (120.0 at -10°)"]
+  expect row(report, "Spacers") == ["-", "35.0 = 2 x 10.0 + 3 x 5.0"]
+  expect row(report, "Hands miss by") == ["-", "2.2 (2.0 forward, 0.7 high)"]
+  expect row(report, "Verdict") == ["-", "MATCH"]
+}
+
+// The cover and any of the example's clamps come to 48 mm.
+test "if the steerer can't hold any stem that's in stock, none fits" {
+  var job = samples.example()
+  job.frame.steerer_length = 45
+  expect row(report_on(job), "Spacers") == ["-", "none"]
+
+  job.frame.steerer_length = 44.9
+  job.truck.stems[2].clamp_height = each(40, 30)  // This one is out of stock.
+  report = report_on(job)
+  expect row(report, "Stem") == ["-", "none fits"]
+  expect row(report, each("Stem clamp", "Spacers", "Hands miss by")) == ["-", "-"]
+  expect read_seat(report, 1, job.truck) == samples.seat()
+  expect row(report, "Verdict") == ["-", "no match"]
+}
+
+test "stems that are listed but used up are none in stock, whatever the steerer" {
+  var job = samples.example()
+  job.frame.steerer_length = each(none, 0, 85)
+  for edit stem in job.truck.stems { stem.count = 0 }
+  expect row(report_on(job), "Stem") == ["none in stock", "none in stock"]
+}
+
 // Returns the height of the stem's top above the head tube, if a column has a stem.
 fn printed_top(job: Job, report: Str, version: Int) -> Mm? {
   if row(report, "Spacers")[version] == "-" { return none }

@@ -1,5 +1,5 @@
 // What a setup has to obey before a mechanic may see it, whichever version proposed it.
-import ./job { Frame, Job, Spacers, Thickness }
+import ./job { Frame, Job, Length, Spacers, Stem, Thickness }
 import ./setup { Cockpit, Seat, Setup }
 
 pub spec fn number_of(spacers: [Spacers], thickness: Thickness) -> Int {
@@ -53,6 +53,7 @@ pub table Fault        | message: Str {
   spacers_not_in_stock | "its spacers aren't in stock"
   spacers_misstated    | "its spacers don't add up to the height that it states"
   spacers_too_tall     | "its spacers are over the frame's limit"
+  stem_too_high        | "its stem is too high for the steerer"
   post_not_in_stock    | "its seat post isn't in stock"
   post_wrong_diameter  | "its seat post doesn't fit the frame"
   post_too_far_out     | "too little of its seat post is in the frame"
@@ -83,7 +84,16 @@ fn cockpit_fault(job: Job, cockpit: Cockpit) -> Fault? {
   tenths = spacers.sum(size => i128(size.thickness.units) * size.count)
   if tenths != spacer_height.units { return :spacers_misstated }
   if spacer_height > job.frame.max_spacer_height { return :spacers_too_tall }
+  if not steerer_holds(job.frame, stem, spacer_height) { return :stem_too_high }
   none
+}
+
+const top_cap_gap: Length = 3
+
+// If the frame doesn't give its steerer's length, it's left to the mechanic to check.
+pub fn steerer_holds(frame: Frame, stem: Stem, spacer_height: Length) -> Bool {
+  steerer = frame.steerer_length else return true
+  frame.headset_cover + spacer_height + stem.clamp_height - steerer <= top_cap_gap
 }
 
 // A count has no upper limit, so the sum may not fit an Int.

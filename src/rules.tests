@@ -36,6 +36,23 @@ test "spacers have to be in the truck, add up and be within the frame's limit" {
   expect fault_in(job, Setup { cockpit: samples.cockpit(), seat: none }) == :spacers_too_tall
 }
 
+// The cover is 8 mm, the spacers 30 and the clamp 40.
+test "a stem's top may be 3 mm above the steerer's, and no more" {
+  var job = samples.example()
+  setup = Setup { cockpit: samples.cockpit(), seat: none }
+  job.frame.steerer_length = each(75, 78, 2000)
+  expect fault_in(job, setup) is none
+  job.frame.steerer_length = each(74.9, 0)
+  expect fault_in(job, setup) == :stem_too_high
+}
+
+test "the spacer limit holds on any steerer, and is the fault if both are broken" {
+  var job = samples.example()
+  job.frame.max_spacer_height = 29.9
+  job.frame.steerer_length = each(74.9, 2000)
+  expect fault_in(job, Setup { cockpit: samples.cockpit(), seat: none }) == :spacers_too_tall
+}
+
 test "a post has to be in the truck, and within both its own limits and the frame's" {
   good = samples.seat()
   expect fault_of_seat(Seat { ..good, insertion: each(100, 240), slide: each(-12, 12) }) is none

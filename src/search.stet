@@ -1,7 +1,7 @@
 // The new version: tries the truck's parts on the frame, and keeps those that come nearest.
 import ./geometry { Miss, hands_miss, picometres_per_tenth, saddle_miss }
 import ./job { Job, Length, Mm, Offset, Post }
-import ./rules { allows, allows_cockpit, allows_seat }
+import ./rules { allows, allows_cockpit, allows_seat, steerer_holds }
 import ./setup { Cockpit, Seat, Setup }
 import ./stacks { Stack }
 import ./verdict { is_match }
@@ -106,13 +106,16 @@ fn nearest_cockpit(job: Job) -> Cockpit? {
         invariant if best is some(cockpit) { best_squared == hands_miss(job, cockpit).squared() }
         invariant if had_one { best is not none and best_squared <= to_beat }
         invariant every earlier in choices[..tried] {
-          best is not none
-            and best_squared
-              <= geometry.hands_at(job.frame, stem, is_flipped, earlier.height)
-                .miss(job.rider.hands)
-                .squared()
+          if steerer_holds(job.frame, stem, earlier.height) {
+            best is not none
+              and best_squared
+                <= geometry.hands_at(job.frame, stem, is_flipped, earlier.height)
+                  .miss(job.rider.hands)
+                  .squared()
+          }
         }
 
+        if not steerer_holds(job.frame, stem, stack.height) { continue }
         hands = geometry.hands_at(job.frame, stem, is_flipped, stack.height)
         squared = hands.miss(job.rider.hands).squared()
         if best is none or squared < best_squared {
