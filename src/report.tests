@@ -109,6 +109,12 @@ test "the same spacers aren't a difference, whichever lines of the truck they co
     == "Both versions choose the same setup."
 }
 
+test "a size of spacer that's on several lines of the truck is listed once" {
+  var job = samples.example()
+  job.truck.spacers = [spacers(5, 2), spacers(10, 1), spacers(5, 2)]
+  expect row(report_on(job), "Spacers") == List.filled(2, Text("30.0 = 1 x 10.0 + 4 x 5.0"))
+}
+
 test "a saddle that's out of the rails' reach doesn't make the versions differ in depth" {
   var job = samples.example()
   job.rider.saddle.x = -232
