@@ -4,7 +4,7 @@ import unicode
 import ./comparison { Comparison }
 import ./geometry { Miss, picometres_per_tenth }
 import ./job { Job, Mm, Spacers, Stem, Thickness }
-import ./rules { number_of, tally }
+import ./rules { number_of, tally, total_tenths }
 import ./setup { Cockpit, Seat, Setup }
 import ./verdict
 
@@ -96,9 +96,20 @@ fn describe_clamp(stem: Stem) -> Text {
 
 fn describe_spacers(cockpit: Cockpit) -> Text {
   if cockpit.spacers.is_empty() { return "none" }
-  thickest_first = cockpit.spacers.sorted_by(size => -size.thickness.units)
-  terms = thickest_first.map(size => "{size.count} x {size.thickness}")
+  terms = by_size(cockpit.spacers).map(size => "{size.count} x {size.thickness}")
   "{cockpit.spacer_height} = {terms.join(" + ")}"
+}
+
+// Returns the same spacers with each size once, thickest first.
+fn by_size(spacers: [Spacers]) -> List<Spacers> {
+  claim every at in 1..result.size { result[at - 1].thickness > result[at].thickness }
+  claim every thickness: Thickness {
+    number_of(result, thickness) == number_of(spacers, thickness)
+  }
+
+  claim total_tenths(result) == total_tenths(spacers)
+
+  spacers.sorted_by(size => -size.thickness.units)
 }
 
 fn describe_miss(miss: Miss) -> Text {

@@ -1,7 +1,7 @@
 import glue
 import ./job { Degrees, Post, Rider, Target, Truck }
 import ./old_calculator { Answer, OldCalculator }
-import ./samples { Fitting, Fork, Variation, spacers }
+import ./samples { Few, Fitting, Fork, Variation, spacers }
 
 fn report_on(job: Job) -> Text { render(Comparison.of(job)) }
 
@@ -97,7 +97,7 @@ test "the same spacers aren't a difference, whichever lines of the truck they co
   job.rider.hands = Target { x: 484.6, y: 572.2, tolerance: 3 }
   job.truck.spacers = [spacers(5, 1), spacers(5, 3)]
   report = report_on(job)
-  expect row(report, "Spacers").all(cell => cell.starts_with("10.0 = "))
+  expect row(report, "Spacers") == ["10.0 = 2 x 5.0", "10.0 = 2 x 5.0"]
   expect report.contains("Both versions choose the same setup.")
 
   cockpit = Cockpit {
@@ -366,6 +366,36 @@ fn expect_miss(cell: Str, miss: Miss) {
   expect (up.units * 100_000_000 - miss.up).abs() <= 50_000_000
 }
 
+// Takes the spacers one at a time, and puts each on the pile for its size.
+fn sorted_into_piles(lines: [Spacers]) -> List<Spacers> {
+  var piles = Map<Thickness, Int>()
+  for line in lines {
+    for _ in 0..line.count { piles.increment(line.thickness) }
+  }
+
+  piles
+    .map((thickness, count) => spacers(thickness, count))
+    .sorted_by(pile => -pile.thickness.units)
+}
+
+test "each size is listed once, thickest first, however the truck's lines are split" (
+  variation: Variation,
+  lines: [(Few, Few); 6],
+) {
+  var job = variation.job()
+  job.truck.stems[4].count = 1
+  job.truck.spacers = lines[..].map(((size, count)) => spacers(Mm.units(25 << size), count))
+  comparison = Comparison.of(job)
+  :answered(answer) = comparison.old_outcome else panic("the old calculator should obey the rules")
+  report = render(comparison)
+  for version, setup in [answer.setup, comparison.new_setup] {
+    chosen = setup.cockpit else panic("the truck has a stem")
+    listed = read_cockpit(report, version, job.truck)
+    expect listed.spacers == sorted_into_piles(chosen.spacers)
+    expect listed.spacers.sum(size => size.thickness * size.count) == listed.spacer_height
+  }
+}
+
 // The old calculator is made to propose the drawn setup, so that any setup gets printed. The rider
 // is the example's, so that it misses and the two columns differ.
 test "following the printed instructions gives the setup that was measured" (fitting: Fitting) {
@@ -377,7 +407,7 @@ test "following the printed instructions gives the setup that was measured" (fit
   report = render(comparison)
   for version, setup in [old_setup, comparison.new_setup] {
     var measured = copy setup.cockpit else panic("the truck has a stem")
-    measured.spacers.sort_by(size => -size.thickness.units)
+    measured.spacers = sorted_into_piles(measured.spacers)
     cockpit = read_cockpit(report, version, job.truck)
     seat = read_seat(report, version, job.truck)
     expect cockpit == measured and seat == setup.seat
