@@ -9,7 +9,7 @@
 1. I'm never told to fit a part that isn't in the truck, or more spacers of a size than it has.
 2. I'm never told to stack more spacers than the frame allows, or to put a seat post in less or
    further than the frame or the post allows.
-3. The spacers that are listed add up exactly to the height that's stated.
+3. Each size of spacer is listed once, and those listed add up exactly to the height that's stated.
 4. A setup that puts the hands or the saddle outside the rider's tolerance is never called a match.
 5. Where the frame gives its steerer's length, I'm never told to fit a stem whose top is more than
    3.0 mm above the steerer's.
@@ -34,8 +34,8 @@
   height is made from the fewest spacers.
 - Of posts whose misses print alike, the one clamped nearest the middle of the rails wins.
 - Different parts may share a name. The report prints all that tells them apart.
-- A size of spacer may be on several lines of the truck's file. Their counts add up. The report may
-  list it once for each line, but the versions differ in spacers only if the number of some size does.
+- A size of spacer may be on several lines of the truck's file. Their counts add up. Both columns list
+  sizes thickest first, and the versions differ in spacers only if the number of some size does.
 - If stems are in stock but the steerer can't hold any, even with no spacers, the stem's cell reads
   `none fits`. With no stem in stock, it reads `none in stock`. The cells that depend on it are dashes.
 - A file is refused if it has an unknown field, a null, too many decimal places, a length over

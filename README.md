@@ -67,6 +67,8 @@ to two. Every field is required but `can_flip` and `steerer_length`.
 - If any setup that obeys those rules is a match, the new version's is one. That covers every stem
   either way up, every handful of spacers, and every post, depth and slide in steps of 0.1 mm.
 - Match or not, no such setup puts the hands nearer, or has a smaller printed miss at the saddle.
+- The list of spacers that's worked out for a column has each size once, thickest first. It has as
+  many of each size as the setup does, and adds up to the same height. Printing it is only tested.
 - A setup's verdict is MATCH exactly when the places worked out for its hands and its saddle are both
   within tolerance.
 - Once there's a report, the exit code that's chosen is 1 exactly when the truck can't make a match.

@@ -109,7 +109,25 @@ fn by_size(spacers: [Spacers]) -> List<Spacers> {
 
   claim total_tenths(result) == total_tenths(spacers)
 
-  spacers.sorted_by(size => -size.thickness.units)
+  lines = spacers.sorted_by(size => -size.thickness.units)
+  var sizes = List<Spacers>()
+  for at, line in lines {
+    invariant every next in 1..sizes.size { sizes[next - 1].thickness > sizes[next].thickness }
+    invariant if sizes.last() is some(last) { at > 0 and last.thickness == lines[at - 1].thickness }
+    invariant every thickness: Thickness {
+      number_of(sizes, thickness) == number_of(lines[..at], thickness)
+    }
+
+    invariant total_tenths(sizes) == total_tenths(lines[..at])
+
+    if edit sizes.last() is some(last) and last.thickness == line.thickness {
+      last.count += line.count
+    } else {
+      sizes.push(line)
+    }
+  }
+
+  sizes
 }
 
 fn describe_miss(miss: Miss) -> Text {
@@ -169,8 +187,8 @@ fn have_same_spacers(a: Setup, b: Setup) -> Bool {
   a.cockpit is none and b.cockpit is none
 }
 
-// A size may be on several lines of the truck's file, so the same spacers can be listed
-// differently.
+// A size may be on several lines of the truck's file, so two setups can hold the same spacers on
+// different lines.
 fn are_same_spacers(a: [Spacers], b: [Spacers]) -> Bool {
   claim result == every thickness: Thickness { number_of(a, thickness) == number_of(b, thickness) }
 
