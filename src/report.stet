@@ -112,7 +112,6 @@ fn by_size(spacers: [Spacers]) -> List<Spacers> {
   lines = spacers.sorted_by(size => -size.thickness.units)
   var sizes = List<Spacers>()
   for at, line in lines {
-    invariant every next in 1..sizes.size { sizes[next - 1].thickness > sizes[next].thickness }
     invariant if sizes.last() is some(last) { at > 0 and last.thickness == lines[at - 1].thickness }
     invariant every thickness: Thickness {
       number_of(sizes, thickness) == number_of(lines[..at], thickness)

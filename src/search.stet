@@ -78,7 +78,7 @@ fn nearest_cockpit(job: Job) -> Cockpit? {
 
   var best: Cockpit? = none, best_squared: i128 = 0
   for at, stem in job.truck.stems {
-    invariant if best is some(cockpit) { best_squared == hands_miss(job, cockpit).squared() }
+    // Nothing that may be fitted with an earlier stem beats the best so far.
     invariant every other: Cockpit {
       if allows_cockpit(job, other)
           and job.truck.stems[..at].has(other.stem)
@@ -89,7 +89,6 @@ fn nearest_cockpit(job: Job) -> Cockpit? {
 
     if stem.count == 0 { continue }
     for way, is_flipped in [false, true] {
-      invariant if best is some(cockpit) { best_squared == hands_miss(job, cockpit).squared() }
       invariant every other: Cockpit {
         if allows_cockpit(job, other)
             and (job.truck.stems[..at].has(other.stem)

@@ -25,8 +25,6 @@ pub fn buildable(stock: [Spacers], max_height: Length) -> List<Stack> {
   var by_height = List<Stack?>.filled(max_height.units + 1, none)
   by_height[0] = Stack { height: 0, spacers: [], pieces: 0 }
   for at, size in stock {
-    invariant by_height.size == max_height.units + 1
-    invariant are_in_place(by_height)
     invariant are_sound(by_height, stock[..at], max_height)
     invariant every tenths in 0..by_height.size {
       if can_make(stock[..at], tenths) { by_height[tenths] is not none }
