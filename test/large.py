@@ -24,9 +24,16 @@ posts = [
 ]
 Path("truck.json").write_text(json.dumps(dict(stems=stems, spacers=spacers, posts=posts)))
 
-command = [os.environ["PROGRAM"], examples / "rider.json", examples / "frame.json", "truck.json"]
-report = subprocess.run(command, check=True, capture_output=True, encoding="utf-8").stdout
-rows = {label: cells for label, *cells in (re.split(r"  +", line) for line in report.splitlines())}
+
+def run(frame_file, exit_code):
+    command = [os.environ["PROGRAM"], examples / "rider.json", frame_file, "truck.json"]
+    done = subprocess.run(command, capture_output=True, encoding="utf-8")
+    assert done.returncode == exit_code, done
+    lines = (re.split(r"  +", line) for line in done.stdout.splitlines())
+    return done.stdout, {label: cells for label, *cells in lines}
+
+
+report, rows = run(examples / "frame.json", 0)
 assert rows["Verdict"][1] == "MATCH", report
 
 # Build each printed cockpit on an upright steerer, and then tilt the whole thing back.
@@ -51,3 +58,10 @@ for size, depth, rails, miss in zip(*(rows[label] for label in seat_rows), stric
     saddle = upright * tilt + complex(slide, rider["saddle_above_rails"])
     distance = abs(saddle - complex(rider["saddle"]["x"], rider["saddle"]["y"]))
     assert -1e-8 <= float(miss.split()[0]) - distance <= 0.1 + 1e-8, report
+
+# Cut the steerer so short that it holds no more than 5 mm of spacers.
+Path("short.json").write_text(json.dumps(dict(frame, steerer_length=50)))
+report, rows = run("short.json", 3)
+assert rows["Verdict"] == ["-", "MATCH"], report
+assert rows["Spacers"][1] == "none" or float(rows["Spacers"][1].split()[0]) <= 5, report
+assert report.endswith("its stem is too high for the steerer.\n"), report
