@@ -1,9 +1,7 @@
 # Notes
 
 ## Open questions about the spec
-- **What if the steerer stands above the stem?** Any length is allowed there, so the mechanic has to
-  put spacers on top of the stem, or cut the steerer. The report doesn't list those spacers, or check
-  that the truck has any left for it.
+None.
 
 ## Rules that must always hold
 1. I'm never told to fit a part that isn't in the truck, or more spacers of a size than it has.
@@ -13,9 +11,15 @@
 4. A setup that puts the hands or the saddle outside the rider's tolerance is never called a match.
 5. Where the frame gives its steerer's length, I'm never told to fit a stem whose top is more than
    3.0 mm above the steerer's.
-6. If the truck's parts can make a match that the steerer can hold, the new version finds one.
+6. If the truck's parts can make a match that the steerer can hold, the new version finds one for a
+   bike that has the truck to itself.
 7. Both versions' setups are held to rules 1 to 5, and measured with spacers that follow the tilted
    tube, whatever the old calculator believes.
+8. A team's bikes together never use more of a stem, a spacer size or a post than the truck has, and
+   the list to take is exactly what they use.
+9. A team's bike is never left without a match that it could have together with the earlier matched
+   bikes.
+10. Each bike on a team's sheet is held to rules 1 to 5.
 
 ## Other rules
 - The old calculator to compare with is legacy/bike_fit.py, which was written from the spec's words.
@@ -26,7 +30,10 @@
   equals it is within it.
 - Every stem and spacer in the truck is taken to suit the fork's diameter. Only seat posts are matched
   to the frame by diameter.
-- A post's depth and the saddle's slide are set in steps of 0.1 mm, so rule 6 is about those steps.
+- Any length of steerer may stand above the stem. Filling or cutting it is left to the mechanic, so no
+  spacers are listed or set aside for it.
+- A post's depth and the saddle's slide are set in steps of 0.1 mm, so rules 6 and 9 are about those
+  steps.
 - The saddle is taken to be level.
 - A miss is printed rounded up to 0.1 mm, so one outside the tolerance never looks inside it. Its
   forward and upward parts are rounded to the nearest, and left out if that's 0.
@@ -45,3 +52,10 @@
   column is dashes, the report says why, and the new setup is still shown.
 - The old calculator knows nothing of steerers. If its setup breaks both the spacer limit and the
   steerer's, the spacer limit is the reason that's given.
+- For a team, lines of the truck that are alike but for their count add up, at the place of the first
+  that's in stock. Parts with different names aren't alike.
+- A team's matched bikes choose in order. Each takes the setup that the rules and ties above rank
+  first, among those that leave all the later ones their matches, and the fewest spacers that do so.
+  Of equally few, any will do, so they may not be the ones that a run without `--team` lists.
+- A team's other bikes come last, in order. Each takes what the new geometry would choose from a truck
+  holding only what's left. So its stem reads `none in stock` once the others have taken them all.
