@@ -1,0 +1,79 @@
+import random
+import ./job { Mm }
+import ./samples { spacers }
+
+fn way(part: Int, height: Length) -> Way { Way { part, height } }
+
+expect can_meet([], Supply { parts: [], spacers: [] })
+expect not can_meet([[]], Supply { parts: [1], spacers: [] })
+
+test "a bike passes over the only part that suits another" {
+  either: Need = [way(0, 0), way(1, 0)]
+  only_first: Need = [way(0, 0)]
+  supply = Supply { parts: [1, 1], spacers: [] }
+  expect can_meet([either, only_first], supply)
+  expect choose(either, [only_first], supply)?.way == 1
+  expect not can_meet([either, only_first, either], supply)
+}
+
+test "a bike takes a worse way if the best would use another's spacers" {
+  supply = Supply { parts: [2], spacers: [spacers(5, 1), spacers(10, 1)] }
+  expect choose([way(0, 10), way(0, 15), way(0, 5)], [[way(0, 10)]], supply)
+    == Choice { way: 2, spacers: [spacers(5, 1)] }
+}
+
+// Tries every number of each size, and returns each handful's number of pieces and what it leaves.
+fn every_handful(pile: [Spacers], tenths: Int) -> List<(Int, List<Spacers>)> {
+  size = pile.last() else return if tenths == 0 { [(0, [])] } else { [] }
+  var found = List<(Int, List<Spacers>)>()
+  for count in 0..=size.count {
+    for (pieces, left) in every_handful(
+      pile[..pile.size - 1],
+      tenths - count * size.thickness.units,
+    ) {
+      found.push((pieces + count, left + [spacers(size.thickness, size.count - count)]))
+    }
+  }
+
+  found
+}
+
+// Returns the first way that will do and its fewest spacers, by trying all that every bike can
+// take.
+fn plain_choice(needs: [Need], supply: Supply) -> (Int, Int)? {
+  for at, tried in needs[0] {
+    if supply.parts[tried.part] == 0 { continue }
+    var parts = copy supply.parts
+    parts[tried.part] -= 1
+    for (pieces, left) in every_handful(supply.spacers, tried.height.units).sorted_by(it => it.0) {
+      if needs.size == 1 or plain_choice(needs[1..], Supply { parts, spacers: left }) is not none {
+        return (at, pieces)
+      }
+    }
+  }
+
+  none
+}
+
+// The draws come from a seed, since generated values lean toward supplies that are empty.
+test "it agrees with trying everything, bike by bike" (seed: u64) {
+  var rng = random.new(seed)
+  for _ in 0..20 {
+    var pile = List<Spacers>()
+    for tenths in 1..=8 {
+      if rng.below(2) == 0 { pile.push(spacers(Mm.units(tenths), rng.below(4))) }
+    }
+
+    rng.shuffle(edit pile)
+    supply = Supply { parts: List.filled_by(4, _ => rng.below(4)), spacers: pile }
+    needs = List.filled_by(1 + rng.below(5), _ => {
+      List.filled_by(1 + rng.below(5), _ => way(rng.below(4), Mm.units(rng.below(13))))
+    })
+
+    expected = plain_choice(needs, supply)
+    expect can_meet(needs, supply) == (expected is not none)
+    expect choose(needs[0], needs[1..], supply)
+        .map(choice => (choice.way, choice.spacers.sum(size => size.count)))
+      == expected
+  }
+}
