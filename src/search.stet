@@ -152,7 +152,11 @@ fn nearest_seat(job: Job) -> Seat? {
     }
   }
 
-  seats.min_by(seat => (saddle_miss(job, seat).distance().units, seat.slide.units.abs()))
+  seats.min_by(seat => seat_rank(job, seat))
+}
+
+fn seat_rank(job: Job, seat: Seat) -> (Int, Int) {
+  (saddle_miss(job, seat).distance().units, seat.slide.units.abs())
 }
 
 // Tries each depth that both the post and the frame allow, a tenth of a millimetre apart.
@@ -209,4 +213,41 @@ fn nearest_with(job: Job, post: Post) -> Seat? {
 fn nearest_slide(centred: Miss, rail_travel: Length) -> Offset {
   wanted = Mm.units((picometres_per_tenth / 2 - centred.forward).floor_div(picometres_per_tenth))
   wanted.clamp(-rail_travel, rail_travel)
+}
+
+// A cockpit whose spacers are still to be picked. Its stem is a position in the truck's list.
+pub data Placement { stem: Int, is_flipped: Bool, spacer_height: Length }
+
+// Returns all that put the hands within tolerance, ranked as nearest_cockpit ranks them.
+pub fn matching_cockpits(job: Job) -> List<Placement> {
+  choices = stacks.buildable(job.truck.spacers, job.frame.max_spacer_height)
+  var matches = List<(i128, Placement)>()
+  for at, stem in job.truck.stems {
+    for is_flipped in [false, true] {
+      if stem.count == 0 or (is_flipped and not stem.can_flip) { continue }
+      for stack in choices {
+        if not steerer_holds(job.frame, stem, stack.height) { continue }
+        miss = geometry.hands_at(job.frame, stem, is_flipped, stack.height).miss(job.rider.hands)
+        if miss.distance() > job.rider.hands.tolerance { continue }
+        matches.push(
+          (miss.squared(), Placement { stem: at, is_flipped, spacer_height: stack.height })
+        )
+      }
+    }
+  }
+
+  matches.sort_by(found => found.0)
+  matches.map(found => found.1)
+}
+
+// Returns the nearest seat with each post that puts the saddle within tolerance, ranked as
+// nearest_seat ranks them. Each comes with its post's position in the truck's list.
+pub fn matching_seats(job: Job) -> List<(Int, Seat)> {
+  var matches = List<(Int, Seat)>()
+  for at, post in job.truck.posts {
+    seat = nearest_with(job, post) else continue
+    if saddle_miss(job, seat).distance() <= job.rider.saddle.tolerance { matches.push((at, seat)) }
+  }
+
+  matches.sorted_by(found => seat_rank(job, found.1))
 }

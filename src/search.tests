@@ -135,3 +135,41 @@ test "no post, depth and slide that may be fitted come nearer" (variation: Varia
 
   expect nearest_seat(job).map(found => geometry.saddle_miss(job, found).distance()) == misses.min()
 }
+
+test "the first of the matches is the nearest, if that's within tolerance" (
+  variation: Variation,
+  fork: Fork,
+) {
+  var job = each(variation.job(), variation.job_with(fork))
+  job.rider.hands.tolerance = each(3, 2000)
+  job.rider.saddle.tolerance = job.rider.hands.tolerance
+  job.truck.stems += job.truck.stems.map(stem => Stem { ..stem, name: "Twin" })
+  job.truck.posts += job.truck.posts.map(post => Post { ..post, name: "Twin" })
+  Setup { cockpit, seat } = nearest_setup(job)
+  first = matching_cockpits(job)
+    .first()
+    .map(found => (job.truck.stems[found.stem], found.is_flipped, found.spacer_height))
+  if cockpit is some(near) and hands_miss(job, near).distance() <= job.rider.hands.tolerance {
+    expect first == (near.stem, near.is_flipped, near.spacer_height)
+  } else {
+    expect first is none
+  }
+
+  if seat is some(near) and saddle_miss(job, near).distance() <= job.rider.saddle.tolerance {
+    expect matching_seats(job)[0] == (job.truck.posts.find(near.post) else -1, near)
+  } else {
+    expect matching_seats(job).is_empty()
+  }
+}
+
+test "matches that tie are in the truck's order, then unflipped first, then lowest first" {
+  var job = upright_job(0, 565.5)
+  job.truck.stems.push(Stem { ..job.truck.stems[0], name: "Twin", can_flip: false })
+  job.truck.spacers = [spacers(5, 2)]
+  job.rider.hands.tolerance = 2.5
+  expect matching_cockpits(job).map(found => (found.stem, found.is_flipped, found.spacer_height))
+    == [(0, false, 0), (0, false, 5), (0, true, 0), (0, true, 5), (1, false, 0), (1, false, 5)]
+
+  job.rider.hands.tolerance = 2.4
+  expect matching_cockpits(job).is_empty()
+}
