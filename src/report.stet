@@ -3,14 +3,14 @@ import printf
 import unicode
 import ./comparison { Comparison }
 import ./geometry { Miss, picometres_per_tenth }
-import ./job { Job, Mm, Spacers, Stem, Thickness }
+import ./job { Job, Mm, Post, Spacers, Stem, Thickness }
 import ./rules { number_of, tally, total_tenths }
 import ./setup { Cockpit, Seat, Setup }
 import ./verdict
 
 // One version's cells. Those of a half that it doesn't propose stay as dashes. Parts may share a
 // name, so each is printed with all that the truck's file says of it but its count.
-data Column {
+pub data Column {
   stem: Text = "-",
   stem_clamp: Text = "-",
   spacers: Text = "-",
@@ -27,33 +27,37 @@ data Column {
 pub fn render(comparison: Comparison) -> Text {
   Comparison { job, old_outcome, new_setup } = comparison
   before = if old_outcome is :answered(answer) { column(job, answer.setup) } else { Column {} }
-  after = column(job, new_setup)
-  rows: List<List<Text>> = [
-    ["", "Old calculator", "New geometry"],
-    ["Stem", before.stem, after.stem],
-    ["Stem clamp", before.stem_clamp, after.stem_clamp],
-    ["Spacers", before.spacers, after.spacers],
-    ["Seat post", before.post, after.post],
-    ["Post size", before.post_size, after.post_size],
-    ["Post's own limits", before.post_limits, after.post_limits],
-    ["Post depth", before.insertion, after.insertion],
-    ["Saddle on rails", before.slide, after.slide],
-    ["Hands miss by", before.hands_miss, after.hands_miss],
-    ["Saddle misses by", before.saddle_miss, after.saddle_miss],
-    ["Verdict", before.verdict, after.verdict],
-  ]
-
-  "{heading(job)}\n{unicode.format_table(rows, [])}\n{remarks(comparison)}"
+  titles: List<Text> = ["", "Old calculator", "New geometry"]
+  grid = unicode.format_table([titles] + rows([before, column(job, new_setup)]), [])
+  "{heading(job)}\n{grid}\n{remarks(comparison)}"
 }
 
-fn heading(job: Job) -> Text {
+pub fn rows(columns: [Column]) -> List<List<Text>> {
+  [
+    labelled("Stem", columns.map(cells => cells.stem)),
+    labelled("Stem clamp", columns.map(cells => cells.stem_clamp)),
+    labelled("Spacers", columns.map(cells => cells.spacers)),
+    labelled("Seat post", columns.map(cells => cells.post)),
+    labelled("Post size", columns.map(cells => cells.post_size)),
+    labelled("Post's own limits", columns.map(cells => cells.post_limits)),
+    labelled("Post depth", columns.map(cells => cells.insertion)),
+    labelled("Saddle on rails", columns.map(cells => cells.slide)),
+    labelled("Hands miss by", columns.map(cells => cells.hands_miss)),
+    labelled("Saddle misses by", columns.map(cells => cells.saddle_miss)),
+    labelled("Verdict", columns.map(cells => cells.verdict)),
+  ]
+}
+
+fn labelled(take label: Text, cells: List<Text>) -> List<Text> { [label] + cells }
+
+pub fn heading(job: Job) -> Text {
   Job { rider, frame, .. } = job
   printf.replace_control_chars("{rider.name} on {frame.name}")
     + "\nLengths are in mm. The tolerance is {rider.hands.tolerance} at the hands"
     + " and {rider.saddle.tolerance} at the saddle.\n"
 }
 
-fn column(job: Job, setup: Setup) -> Column {
+pub fn column(job: Job, setup: Setup) -> Column {
   claim (result.verdict == "MATCH") == verdict.is_match(job, setup)
 
   has_stems = job.truck.stems.any(stem => stem.count > 0)
@@ -63,7 +67,7 @@ fn column(job: Job, setup: Setup) -> Column {
   }
 
   if setup.cockpit is some(cockpit) {
-    cells.stem = describe_stem(cockpit)
+    cells.stem = describe_stem(cockpit.stem, cockpit.is_flipped)
     cells.stem_clamp = describe_clamp(cockpit.stem)
     cells.spacers = describe_spacers(cockpit)
     cells.hands_miss = describe_miss(geometry.hands_miss(job, cockpit))
@@ -71,8 +75,8 @@ fn column(job: Job, setup: Setup) -> Column {
 
   if setup.seat is some(seat) {
     cells.post = seat.post.name
-    cells.post_size = "{seat.post.diameter} x {seat.post.length}, {seat.post.setback} setback"
-    cells.post_limits = "{seat.post.min_insertion} to {seat.post.max_insertion} deep"
+    cells.post_size = describe_size(seat.post)
+    cells.post_limits = describe_limits(seat.post)
     cells.insertion = "{seat.insertion} in, {seat.post.length - seat.insertion} showing"
     cells.slide = directed(seat.slide, "forward", "back") else "centred"
     cells.saddle_miss = describe_miss(geometry.saddle_miss(job, seat))
@@ -82,17 +86,22 @@ fn column(job: Job, setup: Setup) -> Column {
   cells
 }
 
-fn describe_stem(cockpit: Cockpit) -> Text {
-  stem = cockpit.stem
-  angle = if cockpit.is_flipped { -stem.angle } else { stem.angle }
+pub fn describe_stem(stem: Stem, is_flipped: Bool) -> Text {
+  angle = if is_flipped { -stem.angle } else { stem.angle }
   sign = if angle > 0 { "+" } else { "" }
-  way_up = if cockpit.is_flipped { "flipped to" } else { "at" }
+  way_up = if is_flipped { "flipped to" } else { "at" }
   "{stem.name} ({stem.length} {way_up} {sign}{angle.text().without_trailing_zeros()}°)"
 }
 
-fn describe_clamp(stem: Stem) -> Text {
+pub fn describe_clamp(stem: Stem) -> Text {
   "{stem.clamp_height} high, {if stem.can_flip { "either" } else { "one" }} way up"
 }
+
+pub fn describe_size(post: Post) -> Text {
+  "{post.diameter} x {post.length}, {post.setback} setback"
+}
+
+pub fn describe_limits(post: Post) -> Text { "{post.min_insertion} to {post.max_insertion} deep" }
 
 fn describe_spacers(cockpit: Cockpit) -> Text {
   if cockpit.spacers.is_empty() { return "none" }

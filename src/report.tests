@@ -1,5 +1,5 @@
 import glue
-import ./job { Degrees, Post, Rider, Target, Truck }
+import ./job { Degrees, Rider, Target, Truck }
 import ./old_calculator { Answer, OldCalculator }
 import ./samples { Few, Fitting, Fork, Variation, spacers }
 
