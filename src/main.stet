@@ -1,21 +1,29 @@
 // same-position RIDER FRAME TRUCK
+// same-position --team RIDER FRAME [RIDER FRAME ...] TRUCK
 import cli
 import io
 import json { Json }
 import ./comparison { Comparison }
-import ./job { Frame, Job, Rider, Truck }
+import ./job { Frame, Rider, Truck }
 import ./report
 import ./search
+import ./sheet
+import ./team { Bike, Plan, max_bikes }
 import ./verdict
 
 // Copies a rider's position to a spare frame, and compares the setup with the old calculator's.
 data Options {
-  rider: cli.File,  // JSON: where the hands and the saddle belong
-  frame: cli.File,  // JSON: the spare frame's shape and limits
-  truck: cli.File,  // JSON: the stems, spacers and seat posts in stock
+  team: Bool,  // set up 1 to 8 bikes from one truck: RIDER FRAME [RIDER FRAME ...] TRUCK
+  // RIDER FRAME TRUCK, as JSON: a position, a spare frame, the parts in stock
+  files: List<cli.File>,
 }
+  where team or files.size >= 3, "too few arguments for RIDER FRAME TRUCK: expected 3",
+    team or files.size <= 3, "too many arguments for RIDER FRAME TRUCK: expected 3",
+    files.size >= 3 and files.size % 2 == 1,
+    "--team needs a rider and a frame for each bike, and then the truck",
+    files.size <= 2 * max_bikes + 1, "--team takes at most eight bikes"
 
-Options is cli.Cli { rider as "RIDER", frame as "FRAME", truck as "TRUCK" }
+Options is cli.Cli { files as "FILE" }
 
 table Exit     | code: u8 {
   matched      | 0
@@ -31,12 +39,12 @@ fn load<T: Json + Owned>(file: cli.File) -> T {
   json.decode_strict<T>(bytes) catch e { fail BadFile { message: "{file}: {e}" } }
 }
 
-fn load_job(options: Options) -> Job {
-  Job {
-    rider: load<Rider>(options.rider),
-    frame: load<Frame>(options.frame),
-    truck: load<Truck>(options.truck),
-  }
+fn load_all(files: [cli.File]) -> (List<Bike>, Truck) {
+  bikes = List.filled_by(files.size / 2, at => {
+    Bike { rider: load<Rider>(files[2 * at]), frame: load<Frame>(files[2 * at + 1]) }
+  })
+
+  (bikes, load<Truck>(files[files.size - 1]))
 }
 
 fn exit_for(comparison: Comparison) -> Exit {
@@ -49,16 +57,27 @@ fn exit_for(comparison: Comparison) -> Exit {
   if comparison.old_outcome is :answered(_) { :matched } else { :not_compared }
 }
 
+fn exit_for_team(plan: Plan) -> Exit {
+  if plan.matches() == plan.outcomes.size { :matched } else { :no_match }
+}
+
 fn main() -> u8 {
   options = cli.read<Options>("same-position") catch e { return cli.report(e) }
-  job = load_job(options) catch e {
+  (bikes, truck) = load_all(options.files) catch e {
     return io.report(Exit.trouble.code, "same-position: {e.message}")
   }
 
-  comparison = Comparison.of(job)
-  io.write_stdout(report.render(comparison)) catch e {
+  (output, exit) = if options.team {
+    plan = Plan.of(bikes, truck)
+    (sheet.render(plan), exit_for_team(plan))
+  } else {
+    comparison = Comparison.of(bikes[0].job(truck))
+    (report.render(comparison), exit_for(comparison))
+  }
+
+  io.write_stdout(output) catch e {
     return io.report(Exit.trouble.code, "same-position: output was lost: {e}")
   }
 
-  exit_for(comparison).code
+  exit.code
 }

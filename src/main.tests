@@ -1,6 +1,7 @@
 import glue
 import sim
 import system { FakeDisk, FakeEnv, FakeLog, FakeStdout }
+import ./job { Job }
 import ./old_calculator { Answer, OldCalculator }
 import ./samples { frame_json, rider_json, truck_json }
 
@@ -103,4 +104,40 @@ test "a misspelled field is refused, and its file is named" {
 test "any job that can be read gets a report" (job: Job) {
   OldCalculator.calculate.answer_next(:timed_out)
   expect report.render(Comparison.of(job)).contains("Verdict")
+}
+
+fn team_of(bikes: Int) -> List<Text> {
+  ["--team"] + List.filled_by(2 * bikes, at => Text(["rider", "frame"][at % 2])) + ["truck"]
+}
+
+test "a team has one to eight bikes, and the old calculator isn't run" {
+  bikes = each(1..=8)
+  Env.arguments = team_of(bikes)
+  expect main() == if bikes == 1 { 0 } else { 1 }
+  expect Stdout.out.ends_with("\n\nMatches: 1 of {bikes}.\n") and Log.lines.is_empty()
+  expect OldCalculator.calculate never called
+}
+
+test "no bikes, nine, a rider without a frame or a bad file exit with 2 and no sheet" {
+  (arguments, message) = each(
+    (team_of(0), "a rider and a frame for each bike"),
+    (["--team"], "a rider and a frame for each bike"),
+    (team_of(9), "at most eight"),
+    (["--team", "rider", "truck"], "a rider and a frame for each bike"),
+    (["--team", "rider", "frame", "rider", "truck"], "a rider and a frame for each bike"),
+    (["--team", "rider", "frame", "frame", "rider", "truck"], "frame: "),
+    (["--team", "rider", "frame", "van"], "van"),
+  )
+
+  Env.arguments = arguments
+  expect main() == 2 and Stdout.out == "" and Log.lines.any(line => line.contains(message))
+}
+
+test "without --team, a second bike is refused as before" {
+  Env.arguments = team_of(2)[1..].map(argument => argument)
+  expect main() == 2 and Log.lines.any(line => line.contains("too many arguments for RIDER"))
+}
+
+test "any team that can be read gets a sheet" (bikes: team.Bikes, truck: Truck) {
+  expect sheet.render(Plan.of(bikes, truck)).count("\nVerdict ") == bikes.size
 }

@@ -42,4 +42,9 @@ if [ -c /dev/full ]; then
   "$PROGRAM" rider.json frame.json truck.json > /dev/full 2> err || code=$?
   [ "$code" = 2 ]
   grep -q 'output was lost' err
+
+  code=0
+  "$PROGRAM" --team rider.json frame.json truck.json > /dev/full 2> err || code=$?
+  [ "$code" = 2 ]
+  grep -q 'output was lost' err
 fi
