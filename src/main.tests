@@ -1,9 +1,9 @@
 import glue
 import sim
 import system { FakeDisk, FakeEnv, FakeLog, FakeStdout }
-import ./job { Job }
+import ./job { Degrees, Job, Length, Mm, Offset, Post, Stem, Target, TubeAngle }
 import ./old_calculator { Answer, OldCalculator }
-import ./samples { frame_json, rider_json, truck_json }
+import ./samples { frame_json, rider_json, spacers, truck_json }
 
 const example_report: [u8] = embed "../examples/report.txt"
 
@@ -140,4 +140,175 @@ test "without --team, a second bike is refused as before" {
 
 test "any team that can be read gets a sheet" (bikes: team.Bikes, truck: Truck) {
   expect sheet.render(Plan.of(bikes, truck)).count("\nVerdict ") == bikes.size
+}
+
+// The cases that came with --team. Their sheets are in test/sheets.
+const sheets = embed "../test/sheets/"
+
+fn expect_sheet(name: Str, exit_code: u8, bikes: [(Rider, Frame)], truck: Truck) {
+  Env.arguments = ["--team"]
+  for at, bike in bikes {
+    Fs.files["rider{at}"] = json.encode(bike.0).into_bytes()
+    Fs.files["frame{at}"] = json.encode(bike.1).into_bytes()
+    Env.arguments += ["rider{at}", "frame{at}"]
+  }
+
+  Fs.files["truck"] = json.encode(truck).into_bytes()
+  Env.arguments.push("truck")
+  (_, expected) = sheets.first_where(file => file.0 == "{name}.txt") else panic("no such sheet")
+  expect main() == exit_code and Stdout.out == expected
+}
+
+type Place = (Offset, Offset)
+
+fn rider_at(name: Str, hands: Place, tolerance: Length, saddle: Place = (-226, 708)) -> Rider {
+  Rider {
+    ..samples.example().rider,
+    name,
+    hands: Target { x: hands.0, y: hands.1, tolerance },
+    saddle: Target { x: saddle.0, y: saddle.1, tolerance: 2 },
+  }
+}
+
+fn marta() -> Rider { samples.example().rider }
+fn spare_54() -> Frame { samples.example().frame }
+
+fn spare_56() -> Frame {
+  Frame { ..spare_54(), name: "Spare 56", reach: 392, stack: 555, head_angle: 73, seat_tube: 520 }
+}
+
+fn one_post(name: Str) -> Post { Post { ..samples.post(name), count: 1 } }
+
+test "a team of one" {
+  expect_sheet("one_bike", 0, [(marta(), spare_54())], samples.example().truck)
+}
+
+test "the first bike leaves its best stem to the second, and two lines of posts add up" {
+  posts = [one_post("Setback 350"), one_post("Inline 350"), one_post("Setback 350")]
+  bikes = [
+    (rider_at("Marta Oyen", (490.6, 572.3), 7), spare_54()),
+    (rider_at("Ines Baro", (500.9, 591.3), 3, (-230.2, 736.8)), spare_56()),
+  ]
+
+  expect_sheet("swapped_stems", 0, bikes, Truck {
+    ..samples.example().truck,
+    posts: copy posts[..],
+  })
+}
+
+test "the first bike takes five spacers, to leave the second its one" {
+  var truck = samples.example().truck
+  truck.stems = [Stem { ..samples.stem("Track 120"), count: 2 }]
+  truck.spacers = [spacers(5, 1), spacers(10, 1), spacers(3, 5)]
+  bikes = [
+    (rider_at("Marta Oyen", (493.1, 577.1), 0.5), spare_54()),
+    (rider_at("Ines Baro", (500.9, 591.3), 0.5, (-230.2, 736.8)), spare_56()),
+  ]
+
+  expect_sheet("more_spacers", 0, bikes, truck)
+}
+
+test "bikes that lose their match to the sharing take what's left" {
+  var truck = samples.example().truck
+  truck.posts = [one_post("Inline 350"), one_post("Setback 350")]
+  bikes = [
+    (marta(), spare_54()),
+    (rider_at("Ines Baro", (503.8, 581.8), 3, (-196.2, 743.7)), spare_56()),
+    (rider_at("Lena Voss", (487.6, 562.7), 3), spare_54()),
+  ]
+
+  expect_sheet("parts_run_out", 1, bikes, truck)
+}
+
+test "a first bike whose steerer rules out a match chooses last" {
+  var truck = samples.example().truck
+  offset = Post { ..samples.post("Inline 350"), name: "Offset 350", setback: 5, count: 2 }
+  truck.posts = [offset, one_post("Setback 350")]
+  bikes = [
+    (marta(), Frame { ..spare_54(), name: "Cut 54", steerer_length: 55 }),
+    (rider_at("Ines Baro", (500.9, 591.3), 3, (-214.2, 736.8)), spare_56()),
+    (rider_at("Lena Voss", (467.8, 606.3), 3), spare_54()),
+  ]
+
+  expect_sheet("short_steerer", 1, bikes, truck)
+}
+
+test "eight bikes share a truck that can match seven" {
+  // Each row has the hands, the saddle, the frame's front and its seat tube.
+  rows: List<(Place, Place, (Length, Length, TubeAngle, Length, Length?), (TubeAngle, Length))> = [
+    ((493.3, 602.9), (-194.2, 697.0), (392, 536, 73, 15, 70), (74, 498)),
+    ((510.3, 610.5), (-217.4, 745.8), (395, 548, 72.5, 8, 90), (74.5, 517)),
+    ((464.5, 606.2), (-202.8, 686.3), (379, 556, 73, 15, none), (73, 524)),
+    ((491.0, 580.4), (-219.1, 743.1), (392, 535, 72.5, 8, 90), (74.5, 516)),
+    ((501.3, 585.5), (-204.2, 732.4), (398, 536, 72.5, 8, 70), (74, 510)),
+    ((493.7, 590.3), (-228.9, 734.8), (396, 535, 73.5, 8, none), (73.5, 537)),
+    ((487.3, 598.0), (-211.5, 743.3), (382, 551, 73, 15, none), (74.5, 521)),
+    ((465.8, 586.5), (-231.9, 748.1), (379, 547, 72, 5, 80), (73, 528)),
+  ]
+
+  var bikes = List<(Rider, Frame)>()
+  for at, row in rows {
+    (hands, saddle, (reach, stack, head_angle, headset_cover, steerer_length), tube) = row
+    frame = Frame {
+      ..spare_54(),
+      name: "Spare {at + 1}",
+      reach,
+      stack,
+      head_angle,
+      headset_cover,
+      steerer_length,
+      seat_angle: tube.0,
+      seat_tube: tube.1,
+      max_insertion: 260,
+    }
+
+    bikes.push((rider_at("Rider{at + 1}", hands, 3, saddle), frame))
+  }
+
+  var truck = Truck { stems: [], spacers: [], posts: [] }
+  for at, count in [2, 1, 1, 1, 2, 1, 1, 1, 1, 1, 2, 1, 1, 2, 1, 1, 1, 1] {
+    (length, angle) = (90 + at / 3 * 10, [-6, -10, -17][at % 3])
+    truck.stems.push(Stem {
+      name: "Stem {length}",
+      length: Mm(length),
+      angle: Degrees(angle),
+      clamp_height: 40,
+      can_flip: angle != -17,
+      count,
+    })
+  }
+
+  for (thickness, count) in [(20, 2), (15, 0), (10, 6), (5, 2), (3, 4), (2, 2)] {
+    truck.spacers.push(spacers(Mm(thickness), count))
+  }
+
+  for (length, setback, count) in [
+    (350, 0, 2),
+    (350, 25, 2),
+    (400, 0, 2),
+    (400, 25, 3),
+    (350, 15, 2),
+  ] {
+    truck.posts.push(Post {
+      ..samples.post("Inline 350"),
+      name: "Post {length}",
+      length: Mm(length),
+      setback: Mm(setback),
+      max_insertion: Mm(length - 70),
+      count,
+    })
+  }
+
+  expect_sheet("eight_bikes", 1, bikes, truck)
+}
+
+test "there's nothing to take from a truck with only spacers" {
+  truck = Truck { stems: [], spacers: [spacers(10, 2)], posts: [] }
+  expect_sheet("empty_truck", 1, [(marta(), spare_54()), (marta(), spare_54())], truck)
+}
+
+test "a later bike's bad frame is named, and there's no sheet" {
+  Fs.files["bent.json"] = frame_json.replace("72.5", "95")
+  Env.arguments = ["--team", "rider", "frame", "rider", "bent.json", "truck"]
+  expect main() == 2 and Stdout.out == "" and Log.lines.any(line => line.contains("bent.json"))
 }

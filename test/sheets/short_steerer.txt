@@ -1,0 +1,53 @@
+1. Marta Oyen on Cut 54
+Lengths are in mm. The tolerance is 3.0 at the hands and 2.0 at the saddle.
+Stem               Alloy 110 (110.0 at -6°)
+Stem clamp         40.0 high, either way up
+Spacers            7.5 = 1 x 5.0 + 1 x 2.5
+Seat post          Offset 350
+Post size          27.2 x 350.0, 5.0 setback
+Post's own limits  100.0 to 290.0 deep
+Post depth         150.8 in, 199.2 showing
+Saddle on rails    12.0 back
+Hands miss by      6.1 (5.9 back, 1.2 low)
+Saddle misses by   17.2 (16.5 forward, 4.7 high)
+Verdict            no match
+
+2. Ines Baro on Spare 56
+Lengths are in mm. The tolerance is 3.0 at the hands and 2.0 at the saddle.
+Stem               Track 120 (120.0 at -17°)
+Stem clamp         40.0 high, one way up
+Spacers            10.0 = 1 x 10.0
+Seat post          Offset 350
+Post size          27.2 x 350.0, 5.0 setback
+Post's own limits  100.0 to 290.0 deep
+Post depth         145.8 in, 204.2 showing
+Saddle on rails    9.8 back
+Hands miss by      0.1
+Saddle misses by   0.1
+Verdict            MATCH
+
+3. Lena Voss on Spare 54
+Lengths are in mm. The tolerance is 3.0 at the hands and 2.0 at the saddle.
+Stem               Alloy 100 (100.0 flipped to +6°)
+Stem clamp         40.0 high, either way up
+Spacers            5.0 = 1 x 5.0
+Seat post          Setback 350
+Post size          27.2 x 350.0, 25.0 setback
+Post's own limits  100.0 to 280.0 deep
+Post depth         150.0 in, 200.0 showing
+Saddle on rails    9.0 back
+Hands miss by      0.1
+Saddle misses by   0.1
+Verdict            MATCH
+
+Take from the truck:
+1 x stem Alloy 100 (100.0 at -6°), 40.0 high, either way up
+1 x stem Alloy 110 (110.0 at -6°), 40.0 high, either way up
+1 x stem Track 120 (120.0 at -17°), 40.0 high, one way up
+1 x spacer 10.0
+2 x spacer 5.0
+1 x spacer 2.5
+2 x post Offset 350, 27.2 x 350.0, 5.0 setback, 100.0 to 290.0 deep
+1 x post Setback 350, 27.2 x 350.0, 25.0 setback, 100.0 to 280.0 deep
+
+Matches: 2 of 3.
