@@ -1,9 +1,10 @@
 // The handfuls of spacers that make one height. Unlike a bike by itself, one of a team may have to
 // pass over the smallest, to leave another bike the spacers that it needs.
-import ./job { Count, Length, Spacers }
+import ./job { Length, Spacers, Thickness }
 
 // Returns a handful of the fewest spacers, of those for which what's left of `pile` is `enough`. A
-// pile has each size once, thickest first.
+// pile has each size once, thickest first. If a pile is enough, it has to stay so when one of its
+// spacers is swapped for thinner ones of the same height.
 pub fn fewest(pile: [Spacers], height: Length, enough: fn([Spacers]) -> Bool) -> List<Spacers>? {
   var best = try first(pile, height, Int.max_value(), enough)
   while first(pile, height, best.sum(size => size.count) - 1, enough) is some(smaller) {
@@ -35,12 +36,16 @@ fn Hand.fill(
   enough: fn([Spacers]) -> Bool,
 ) -> Bool {
   if height == 0 { return most_pieces >= 0 and enough(@left) }
+  var within_reach = total_tenths(@left[from..])
   for at in from..@left.size {
     Spacers { thickness, count: in_stock } = @left[at]
-    if height.units.ceil_div(thickness.units) > most_pieces { break }
+    if height.units > within_reach or height.units.ceil_div(thickness.units) > most_pieces { break }
 
-    most: Count = min(in_stock, height.units / thickness.units)
-    for count in reverse 1..most + 1 {
+    // The thinner sizes have to be able to make up the rest.
+    within_reach -= i128(thickness.units) * in_stock
+    least = Int(max(height.units - within_reach, 1)).ceil_div(thickness.units)
+    most = min(min(in_stock, height.units / thickness.units), @most_worth_taking(at))
+    for count in reverse least..most + 1 {
       @left[at].count -= count
       @held.push(Spacers { thickness, count })
       if @fill(at + 1, height - thickness * count, most_pieces - count, enough) { return true }
@@ -50,4 +55,38 @@ fn Hand.fill(
   }
 
   false
+}
+
+// It's never worth holding several spacers that add up to one that's left. That one is fewer, and
+// the thin ones can do its job for another bike.
+fn Hand.most_worth_taking(self, at: Int) -> Int {
+  var most = Int.max_value()
+  for size in @left[..at] {
+    if size.count == 0 { continue }
+    needed = fewest_to_complete(size.thickness.units, @left[at].thickness, @held) else continue
+    most = min(most, needed - 1)
+  }
+
+  most
+}
+
+// Returns how few spacers of one size, at least one, make `tenths` with some of those `held`.
+fn fewest_to_complete(tenths: Int, thickness: Thickness, held: [Spacers]) -> Int? {
+  size = held.last() else {
+    return if tenths % thickness.units == 0 { tenths / thickness.units } else { none }
+  }
+
+  var best: Int? = none
+  for count in 0..min(size.count, (tenths - 1) / size.thickness.units) + 1 {
+    rest = tenths - size.thickness.units * count
+    needed = fewest_to_complete(rest, thickness, held[..held.size - 1]) else continue
+    best = min(needed, best else needed)
+  }
+
+  best
+}
+
+// A count has no upper limit, so the sum may not fit an Int.
+pub fn total_tenths(pile: [Spacers]) -> i128 {
+  pile.sum(size => i128(size.thickness.units) * size.count)
 }

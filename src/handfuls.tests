@@ -49,3 +49,15 @@ test "it agrees with trying every handful" (lines: [(Step, Few); 4], ours: Tenth
     expect held.sum(size => size.thickness.units * size.count) == ours and can_make(left, theirs)
   }
 }
+
+test "thin spacers aren't tried in place of a thick one that's left" {
+  var tried = 0
+  pile = [spacers(10, 9), spacers(5, 9), spacers(3, 9), spacers(2, 9)]
+  found = first(pile, 20, Int.max_value(), _ => {
+    tried += 1
+    false
+  })
+
+  // They're two 10s, and a 5 with five 3s. Any other has several that add up to 10 or to 5.
+  expect found is none and tried == 2
+}
