@@ -45,29 +45,63 @@ fn thickest_first(spacers: [Spacers]) -> List<Spacers> {
 // A set of bikes, with a bit for each.
 type Bikes = Int
 
+fn includes(bikes: Bikes, bike: Int) -> Bool { (bikes & (1 << bike)) != 0 }
+
 // The parts are laid in a row, one piece at a time, and are given out from left to right. Any way
 // of serving the bikes can be put in that order. So the search never has to remember which pieces
 // have gone, but only how far along the row it is.
 type Search {
   everyone: Bikes,
   row: List<List<Offer>>,                               // for each piece, whom it could serve
+  least: List<List<Int?>>,                              // See least_heights.
   dead_ends: Map<(Bikes, List<Spacers>), Int> = Map(),  // the earliest piece that each failed from
 }
 
-data Offer { bike: Int, height: Length }
+data Offer {
+  bike: Int,
+  height: Length,
+  previous: Int?,  // the last piece before this one that makes the same offer
+}
 
 fn Search.new(needs: [Need], parts: [Count]) -> Search {
-  var offers = List.filled(parts.size, List<Offer>())
+  var users = List.filled(parts.size, Set<(Int, Length)>())
   for bike, need in needs {
-    for way in need { offers[way.part].push(Offer { bike, height: way.height }) }
+    for way in need { users[way.part].add((bike, way.height)) }
   }
 
-  var row = List<List<Offer>>()
+  var row = List<List<Offer>>(), latest = Map<(Int, Length), Int>()
   for part, count in parts {
-    for _ in 0..min(count, needs.size) { row.push(offers[part]) }
+    if users[part].is_empty() { continue }
+    for _ in 0..min(count, needs.size) {
+      row.push(users[part].map(((bike, height)) => {
+        Offer { bike, height, previous: latest.put((bike, height), row.size) }
+      }))
+    }
   }
 
-  Search { everyone: (1 << needs.size) - 1, row }
+  Search { everyone: (1 << needs.size) - 1, least: least_heights(row, needs.size), row }
+}
+
+// For each place in the row and each set of bikes, returns the least that their spacers could add
+// up to, in tenths, with the pieces from there on. That's none if those pieces can't serve them.
+fn least_heights(row: [List<Offer>], bikes: Int) -> List<List<Int?>> {
+  var least = List.filled(row.size + 1, List<Int?>.filled(1 << bikes, none))
+  least[row.size][0] = 0
+  for piece, offers in reverse row {
+    least[piece] = least[piece + 1]
+    for bike in 0..bikes {
+      lowest = offers.filter(offer => offer.bike == bike).map(offer => offer.height.units).min()
+        else continue
+      for others in 0..1 << bikes {
+        if includes(others, bike) { continue }
+        total = lowest + (least[piece + 1][others] else continue)
+        edit known = least[piece][others + (1 << bike)]
+        known = min(total, known else total)
+      }
+    }
+  }
+
+  least
 }
 
 fn Search.can_serve_all(edit self, pile: [Spacers]) -> Bool { @can_serve(@everyone, 0, pile) }
@@ -76,18 +110,40 @@ fn Search.can_serve(edit self, waiting: Bikes, from: Int, pile: [Spacers]) -> Bo
   if waiting == 0 { return true }
   state = (waiting, copy pile)
   untried = @dead_ends.get(state) else @row.size
-  for piece in from..untried {
-    for offer in copy @row[piece] {
-      if (waiting & (1 << offer.bike)) == 0 { continue }
-      others = waiting - (1 << offer.bike)
-      found = handfuls.first(pile, offer.height, Int.max_value(), left => {
-        @can_serve(others, piece + 1, left)
-      })
+  for move in @moves(waiting, from, untried, handfuls.total_tenths(pile)) {
+    found = handfuls.first(pile, move.height, Int.max_value(), left => {
+      @can_serve(move.others, move.piece + 1, left)
+    })
 
-      if found is not none { return true }
-    }
+    if found is not none { return true }
   }
 
   @dead_ends[state] = min(from, untried)
   false
+}
+
+// Gives a piece to a bike, on some height of spacers, and leaves the others waiting.
+data Move { piece: Int, height: Length, others: Bikes, least_tenths: Int }
+
+// Returns the moves that could serve all the bikes within `tenths` of spacers, thriftiest first.
+fn Search.moves(self, waiting: Bikes, from: Int, until: Int, tenths: i128) -> List<Move> {
+  var moves = List<Move>()
+  for piece in from..until {
+    if @least[piece][waiting] is not some(least) or least > tenths { break }
+    for offer in @row[piece] {
+      // An earlier piece that does the same leaves more of the row for the others.
+      if not includes(waiting, offer.bike) or (offer.previous is some(at) and at >= from) {
+        continue
+      }
+
+      others = waiting - (1 << offer.bike)
+      least_tenths = offer.height.units + (@least[piece + 1][others] else continue)
+      if least_tenths <= tenths {
+        moves.push(Move { piece, height: offer.height, others, least_tenths })
+      }
+    }
+  }
+
+  moves.sort_by_int(move => move.least_tenths)
+  moves
 }
