@@ -31,6 +31,14 @@ pub fn choose(need: Need, others: [Need], supply: Supply) -> Choice? {
       Search.new(others, parts)
     })
 
+    if not search.could_do_with(
+      search.everyone,
+      0,
+      handfuls.total_tenths(pile) - way.height.units,
+    ) {
+      continue
+    }
+
     spacers = handfuls.fewest(pile, way.height, left => search.can_serve_all(left)) else continue
     return Choice { way: at, spacers }
   }
@@ -104,6 +112,10 @@ fn least_heights(row: [List<Offer>], bikes: Int) -> List<List<Int?>> {
   least
 }
 
+fn Search.could_do_with(self, waiting: Bikes, from: Int, tenths: i128) -> Bool {
+  @least[from][waiting] is some(least) and least <= tenths
+}
+
 fn Search.can_serve_all(edit self, pile: [Spacers]) -> Bool { @can_serve(@everyone, 0, pile) }
 
 fn Search.can_serve(edit self, waiting: Bikes, from: Int, pile: [Spacers]) -> Bool {
@@ -129,7 +141,7 @@ data Move { piece: Int, height: Length, others: Bikes, least_tenths: Int }
 fn Search.moves(self, waiting: Bikes, from: Int, until: Int, tenths: i128) -> List<Move> {
   var moves = List<Move>()
   for piece in from..until {
-    if @least[piece][waiting] is not some(least) or least > tenths { break }
+    if not @could_do_with(waiting, piece, tenths) { break }
     for offer in @row[piece] {
       // An earlier piece that does the same leaves more of the row for the others.
       if not includes(waiting, offer.bike) or (offer.previous is some(at) and at >= from) {
