@@ -2,6 +2,9 @@
 // pass over the smallest, to leave another bike the spacers that it needs.
 import ./job { Length, Spacers, Thickness }
 
+// A size with this count is never used up.
+pub const endless = Int.max_value()
+
 // Returns a handful of the fewest spacers, of those for which what's left of `pile` is `enough`. A
 // pile has each size once, thickest first. If a pile is enough, it has to stay so when one of its
 // spacers is swapped for thinner ones of the same height.
@@ -46,11 +49,11 @@ fn Hand.fill(
     least = Int(max(height.units - within_reach, 1)).ceil_div(thickness.units)
     most = min(min(in_stock, height.units / thickness.units), @most_worth_taking(at))
     for count in reverse least..most + 1 {
-      @left[at].count -= count
+      if in_stock != endless { @left[at].count -= count }
       @held.push(Spacers { thickness, count })
       if @fill(at + 1, height - thickness * count, most_pieces - count, enough) { return true }
       @held.truncate(@held.size - 1)
-      @left[at].count += count
+      @left[at].count = in_stock
     }
   }
 

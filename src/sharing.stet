@@ -1,6 +1,6 @@
 // Whether several bikes can all be served from one supply. It's used once for the stems and their
 // spacers, and once for the posts, which need no spacers.
-import ./handfuls
+import ./handfuls { endless }
 import ./job { Count, Length, Spacers }
 
 // One way to serve a bike: the part at this position in the supply, on this height of spacers.
@@ -60,6 +60,7 @@ fn includes(bikes: Bikes, bike: Int) -> Bool { (bikes & (1 << bike)) != 0 }
 // have gone, but only how far along the row it is.
 type Search {
   everyone: Bikes,
+  least_fussy_first: List<Int>,
   row: List<List<Offer>>,                               // for each piece, whom it could serve
   least: List<List<Int?>>,                              // See least_heights.
   dead_ends: Map<(Bikes, List<Spacers>), Int> = Map(),  // the earliest piece that each failed from
@@ -87,7 +88,14 @@ fn Search.new(needs: [Need], parts: [Count]) -> Search {
     }
   }
 
-  Search { everyone: (1 << needs.size) - 1, least: least_heights(row, needs.size), row }
+  Search {
+    everyone: (1 << needs.size) - 1,
+    least_fussy_first: List
+      .filled_by(needs.size, bike => bike)
+      .sorted_by(bike => -needs[bike].size),
+    least: least_heights(row, needs.size),
+    row,
+  }
 }
 
 // For each place in the row and each set of bikes, returns the least that their spacers could add
@@ -122,16 +130,38 @@ fn Search.can_serve(edit self, waiting: Bikes, from: Int, pile: [Spacers]) -> Bo
   if waiting == 0 { return true }
   state = (waiting, copy pile)
   untried = @dead_ends.get(state) else @row.size
+
+  // Most states are solved at the first try, so easier ones are only asked about after that fails.
+  var is_hopeless: Bool? = none
   for move in @moves(waiting, from, untried, handfuls.total_tenths(pile)) {
-    found = handfuls.first(pile, move.height, Int.max_value(), left => {
-      @can_serve(move.others, move.piece + 1, left)
+    stopped_at = handfuls.first(pile, move.height, Int.max_value(), left => {
+      if @can_serve(move.others, move.piece + 1, left) { return true }
+      is_hopeless = is_hopeless else @fails_when_easier(waiting, from, pile)
+      is_hopeless == true
     })
 
-    if found is not none { return true }
+    if is_hopeless == true { break }
+    if stopped_at is not none { return true }
   }
 
   @dead_ends[state] = min(from, untried)
   false
+}
+
+// A shortage is often of one or two sizes, and among a few bikes. Leaving out the rest shows it
+// without trying all that they could take.
+fn Search.fails_when_easier(edit self, waiting: Bikes, from: Int, pile: [Spacers]) -> Bool {
+  if @least_fussy_first.first_where(bike => includes(waiting, bike)) is some(bike)
+      and not @can_serve(waiting - (1 << bike), from, pile) {
+    return true
+  }
+
+  var more = copy pile
+  edit commonest =
+    more.max_by(size => if size.count == endless { 0 } else { size.count }) else return false
+  if commonest.count == 0 or commonest.count == endless { return false }
+  commonest.count = endless
+  not @can_serve(waiting, from, more)
 }
 
 // Gives a piece to a bike, on some height of spacers, and leaves the others waiting.

@@ -77,3 +77,11 @@ test "it agrees with trying everything, bike by bike" (seed: u64) {
       == expected
   }
 }
+
+// Trying all that the other bikes could take from so many spacers would be far too slow.
+test "a shortage of one size is found among plenty of the others" {
+  pile = [spacers(10, 30), spacers(8, 30), spacers(6, 30), spacers(4, 30), spacers(2, 30)]
+  odd = List.filled_by(8, bike => List.filled_by(3, step => way(0, Mm(41 + 2 * (bike + step)))))
+  expect can_meet(odd, Supply { parts: [8], spacers: pile + [spacers(3, 8)] })
+  expect not can_meet(odd, Supply { parts: [8], spacers: pile + [spacers(3, 7)] })
+}
