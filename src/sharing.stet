@@ -61,8 +61,9 @@ fn includes(bikes: Bikes, bike: Int) -> Bool { (bikes & (1 << bike)) != 0 }
 type Search {
   everyone: Bikes,
   least_fussy_first: List<Int>,
-  row: List<List<Offer>>,                               // for each piece, whom it could serve
-  least: List<List<Int?>>,                              // See least_heights.
+  earlier_twins: List<Bikes>,  // for each bike, those before it with the same need
+  row: List<List<Offer>>,  // for each piece, whom it could serve
+  least: List<List<Int?>>,  // See least_heights.
   dead_ends: Map<(Bikes, List<Spacers>), Int> = Map(),  // the earliest piece that each failed from
 }
 
@@ -93,6 +94,9 @@ fn Search.new(needs: [Need], parts: [Count]) -> Search {
     least_fussy_first: List
       .filled_by(needs.size, bike => bike)
       .sorted_by(bike => -needs[bike].size),
+    earlier_twins: List.filled_by(needs.size, bike => {
+      List.filled_by(bike, other => if needs[other] == needs[bike] { 1 << other } else { 0 }).sum()
+    }),
     least: least_heights(row, needs.size),
     row,
   }
@@ -173,11 +177,13 @@ fn Search.moves(self, waiting: Bikes, from: Int, until: Int, tenths: i128) -> Li
   for piece in from..until {
     if not @could_do_with(waiting, piece, tenths) { break }
     for offer in @row[piece] {
-      // An earlier piece that does the same leaves more of the row for the others.
-      if not includes(waiting, offer.bike) or (offer.previous is some(at) and at >= from) {
+      // Twins can swap setups, so they're only served in order.
+      if not includes(waiting, offer.bike) or (waiting & @earlier_twins[offer.bike]) != 0 {
         continue
       }
 
+      // An earlier piece that does the same leaves more of the row for the others.
+      if offer.previous is some(at) and at >= from { continue }
       others = waiting - (1 << offer.bike)
       least_tenths = offer.height.units + (@least[piece + 1][others] else continue)
       if least_tenths <= tenths {

@@ -66,10 +66,11 @@ test "it agrees with trying everything, bike by bike" (seed: u64) {
 
     rng.shuffle(edit pile)
     supply = Supply { parts: List.filled_by(4, _ => rng.below(4)), spacers: pile }
-    needs = List.filled_by(1 + rng.below(5), _ => {
+    var needs = List.filled_by(1 + rng.below(5), _ => {
       List.filled_by(1 + rng.below(5), _ => way(rng.below(4), Mm.units(rng.below(13))))
     })
 
+    if rng.below(2) == 0 { needs.push(needs[rng.below(needs.size)]) }
     expected = plain_choice(needs, supply)
     expect can_meet(needs, supply) == (expected is not none)
     expect choose(needs[0], needs[1..], supply)
