@@ -1,0 +1,116 @@
+#!/usr/bin/env python3
+"""Runs the built program on drawn teams of eight, and checks each sheet from its words alone."""
+import cmath
+import json
+import math
+import os
+import random
+import re
+import resource
+import subprocess
+from collections import Counter
+from pathlib import Path
+
+examples = Path(__file__).resolve().parent.parent / "examples"
+base_rider, base_frame = (json.loads((examples / name).read_text()) for name in ["rider.json", "frame.json"])
+
+
+def hands_at(frame, length, angle, height):
+    upright = 1j * (frame["headset_cover"] + height + 20) + cmath.rect(length, math.radians(angle))
+    return complex(frame["reach"], frame["stack"]) + upright * cmath.rect(1, math.radians(90 - frame["head_angle"]))
+
+
+def saddle_at(rider, frame, setback, showing, slide):
+    upright = complex(-setback, frame["seat_tube"] + showing)
+    return upright * cmath.rect(1, math.radians(90 - frame["seat_angle"])) + complex(slide, rider["saddle_above_rails"])
+
+
+def is_within(point, target):
+    return abs(point - complex(target["x"], target["y"])) <= target["tolerance"] + 1e-8
+
+
+def truck_of(lengths, angles, sizes, post_lengths, setbacks, count):
+    stems = [dict(name=f"S{length}/{angle}", length=length, angle=-angle, clamp_height=40, can_flip=True, count=count())
+             for length in lengths for angle in angles]
+    posts = [dict(name=f"P{length}/{setback}", diameter=27.2, length=length, setback=setback,
+                  min_insertion=80, max_insertion=250, count=count())
+             for length in post_lengths for setback in setbacks]
+    return dict(stems=stems, spacers=[dict(thickness=size, count=number) for size, number in sizes], posts=posts)
+
+
+def drawn_bike(rng, tolerance):
+    frame = dict(base_frame, reach=rng.randint(380, 392), stack=rng.randint(530, 545),
+                 steerer_length=rng.choice([70, 80, 90]))
+    hands = hands_at(frame, rng.choice([100, 110, 120]), rng.choice([-17, -6, 17]), rng.randint(10, 80) / 2)
+    rider = dict(base_rider, hands=dict(x=round(hands.real, 1), y=round(hands.imag, 1), tolerance=tolerance),
+                 saddle=dict(base_rider["saddle"], x=-rng.randint(200, 226)))
+    return rider, frame
+
+
+def check_bike(block, rider, frame, used):
+    """Adds a bike's parts to `used`, and returns whether it's a match."""
+    rows = dict(re.findall(r"^(.+?)  +(.+)$", block, re.M))
+    is_near = rows["Spacers"] != "-" and rows["Post size"] != "-"
+    if rows["Spacers"] != "-":
+        name, length, angle = re.fullmatch(r"(\S+) \((\S+) .* (\S+)°\)", rows["Stem"]).groups()
+        height = 0 if rows["Spacers"] == "none" else float(rows["Spacers"].split()[0])
+        stack = [(int(count), size) for count, size in re.findall(r"(\d+) x (\S+)", rows["Spacers"])]
+        assert sum(count * round(float(size) * 10) for count, size in stack) == round(height * 10), block
+        assert height <= min(frame["max_spacer_height"], frame["steerer_length"] + 3 - frame["headset_cover"] - 40), block
+        used.update({name: 1} | {size: count for count, size in stack})
+        is_near &= is_within(hands_at(frame, float(length), float(angle), height), rider["hands"])
+    if rows["Post size"] != "-":
+        depth, _, showing, _ = rows["Post depth"].split()
+        rails = rows["Saddle on rails"].split()
+        slide = 0 if rails == ["centred"] else float(rails[0]) * dict(forward=1, back=-1)[rails[1]]
+        assert frame["min_insertion"] <= float(depth) <= frame["max_insertion"], block
+        assert abs(slide) <= rider["rail_travel"], block
+        used[rows["Seat post"]] += 1
+        setback = float(rows["Post size"].split()[-2])
+        is_near &= is_within(saddle_at(rider, frame, setback, float(showing), slide), rider["saddle"])
+    assert rows["Verdict"] == ("MATCH" if is_near else "no match"), block
+    return is_near
+
+
+def run(bikes, truck, seconds):
+    files = [part for bike in bikes for part in bike] + [truck]
+    for at, contents in enumerate(files):
+        Path(f"{at}.json").write_text(json.dumps(contents))
+
+    # The limit is on processor time, so that a busy machine doesn't fail it.
+    done = subprocess.run([os.environ["PROGRAM"], "--team", *(f"{at}.json" for at in range(len(files)))],
+                          capture_output=True, encoding="utf-8",
+                          preexec_fn=lambda: resource.setrlimit(resource.RLIMIT_CPU, (seconds, seconds)))
+    assert done.returncode in (0, 1), done
+    *blocks, to_take, tally = done.stdout.split("\n\n")
+    used = Counter()
+    matches = sum(check_bike(block, *bike, used) for block, bike in zip(blocks, bikes, strict=True))
+    assert tally == f"Matches: {matches} of 8.\n" and done.returncode == (matches < 8), done
+
+    listed = re.findall(r"^(\d+) x \w+ ([^ ,\n]+)", to_take, re.M)
+    assert sorted(used.items()) == sorted((name, int(count)) for count, name in listed), done
+    in_stock = {part["name"]: part["count"] for part in truck["stems"] + truck["posts"]}
+    in_stock |= {f"{size['thickness']:.1f}": size["count"] for size in truck["spacers"]}
+    assert all(count <= in_stock[name] for name, count in used.items()), done
+    return matches, done.stdout.count("With the truck to itself")
+
+
+# These have the ticket's 40 kinds of stem, 6 sizes of spacer and 12 kinds of post.
+rng = random.Random(1)
+totals = []
+for _ in range(150):
+    sizes = rng.choice([[20, 15, 10, 5, 3, 2], [10, 5, 2.5, 2, 1, 0.5], [10, 8, 6, 4, 3, 2]])
+    counts = rng.choice([[0, 1, 2, 3], [2, 4, 6, 8], [1, 2, 30, 30]])
+    truck = truck_of(range(70, 150, 10), [4, 6, 8, 12, 17], [(size, rng.choice(counts)) for size in sizes],
+                     [330, 350, 400], [0, 10, 15, 25], lambda: rng.choice([0, 1, 1, 2]))
+    tolerances = rng.choice([[0.5], [3], [10], [30], [0.3, 3, 10]])
+    kinds = [drawn_bike(rng, rng.choice(tolerances)) for _ in range(rng.choice([1, 2, 8, 8]))]
+    totals.append(run(kinds * (8 // len(kinds)), truck, seconds=2))
+
+# Parts have to run short in many of them, but not in all.
+assert 30 <= sum(lost > 0 for _, lost in totals) <= 130, totals
+
+# This truck is far larger than any team's.
+truck = truck_of(range(60, 160), range(0, 20, 2), [(tenths / 10, 100) for tenths in range(1, 201)],
+                 range(300, 400, 4), range(40), lambda: 1)
+assert run([drawn_bike(rng, 3) for _ in range(8)], truck, seconds=30) == (8, 0)
