@@ -58,6 +58,9 @@ fn exit_for(comparison: Comparison) -> Exit {
 }
 
 fn exit_for_team(plan: Plan) -> Exit {
+  claim result.code
+    == if plan.outcomes.all(one => verdict.is_match(one.job, one.setup)) { 0 } else { 1 }
+
   if plan.matches() == plan.outcomes.size { :matched } else { :no_match }
 }
 

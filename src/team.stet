@@ -1,10 +1,10 @@
 // Sets up several bikes from one truck.
 import ./job { Frame, Job, Rider, Truck }
-import ./rules
+import ./rules { allows }
 import ./search { Placement }
 import ./setup { Cockpit, Seat, Setup }
 import ./sharing { Need, Supply, Way }
-import ./stock { Line, Stock }
+import ./stock { Line, Part, Stock, in_setup, in_truck, listed }
 import ./verdict { is_match }
 
 pub const max_bikes = 8
@@ -22,38 +22,71 @@ pub data Outcome {
 
 pub type Plan { pub readonly outcomes: List<Outcome>, pub readonly to_take: List<Line> }
 
+spec fn used(outcomes: [Outcome], part: Part) -> Int {
+  outcomes.sum(outcome => in_setup(outcome.setup, part))
+}
+
 pub fn Plan.of(bikes: Bikes, truck: Truck) -> Plan {
+  claim every part: Part { used(result.outcomes, part) <= in_truck(truck, part) }
+  claim every part: Part { listed(result.to_take, part) == used(result.outcomes, part) }
+  claim result.outcomes.size == bikes.size
+  claim every at, outcome in result.outcomes {
+    outcome.job.rider == bikes[at].rider
+      and outcome.job.frame == bikes[at].frame
+      and allows(outcome.job, outcome.setup)
+  }
+
+  nothing = Setup { cockpit: none, seat: none }
   whole = Stock.of(truck)
   var left = copy whole
-  var outcomes = bikes.map(bike => Outcome {
-    job: bike.job(truck),
-    setup: Setup { cockpit: none, seat: none },
-    lost_to_sharing: false,
-  })
+  var outcomes =
+    bikes.map(bike => Outcome { job: bike.job(truck), setup: nothing, lost_to_sharing: false })
 
   matched = bikes_to_match(bikes, whole.truck())
-  for turn, candidate in matched {
-    job = bikes[candidate.bike].job(left.truck())
-    setup = best_match(candidate, matched[turn + 1..], job.truck)
-    if rules.fault_in(job, setup) is some(fault) { panic("a match breaks a rule: {fault.message}") }
+  for at, bike in bikes {
+    invariant every part: Part { used(outcomes, part) == whole.count(part) - left.count(part) }
+    invariant every other, outcome in outcomes {
+      if other >= at or matched[other] is none { outcome.setup == nothing }
+    }
+
+    candidate = matched[at] else continue
+    job = bike.job(left.truck())
+    setup = best_match(candidate, matched[at + 1..].filter_map(later => later), job.truck)
+    if rules.fault_in(job, setup) is not none or not is_match(job, setup) {
+      panic("the search only proposes matches that obey the rules")
+    }
+
     left.hand_out(setup)
-    outcomes[candidate.bike] = Outcome { job, setup, lost_to_sharing: false }
+    outcomes[at] = Outcome { job, setup, lost_to_sharing: false }
   }
 
   for at, bike in bikes {
-    if matched.any(candidate => candidate.bike == at) { continue }
-    job = bike.job(left.truck())
-    setup = search.nearest_setup(job)
-    left.hand_out(setup)
-    alone = bike.job(truck)
-    outcomes[at] = Outcome {
-      job,
-      setup,
-      lost_to_sharing: is_match(alone, search.nearest_setup(alone)),
+    invariant every part: Part { used(outcomes, part) == whole.count(part) - left.count(part) }
+    invariant every other, outcome in outcomes {
+      if other >= at and matched[other] is none { outcome.setup == nothing }
     }
+
+    if matched[at] is not none { continue }
+    outcomes[at] = make_do(bike, left.truck(), truck)
+    left.hand_out(outcomes[at].setup)
   }
 
   Plan { outcomes, to_take: left.taken_since(whole) }
+}
+
+// Sets up a bike that's left without a match.
+fn make_do(bike: Bike, left: Truck, whole: Truck) -> Outcome {
+  claim result.job == bike.job(left) and allows(result.job, result.setup)
+  claim search.is_nearest(result.job, result.setup)
+  claim result.lost_to_sharing != search.has_no_match(bike.job(whole))
+
+  job = bike.job(left)
+  alone = bike.job(whole)
+  Outcome {
+    job,
+    setup: search.nearest_setup(job),
+    lost_to_sharing: is_match(alone, search.nearest_setup(alone)),
+  }
 }
 
 pub fn Plan.matches(self) -> Int {
@@ -62,7 +95,7 @@ pub fn Plan.matches(self) -> Int {
 
 // All that would make one bike a match, best first. No part moves both the hands and the saddle, so
 // the two halves are shared out separately.
-data Candidate { bike: Int, cockpits: List<Placement>, seats: List<(Int, Seat)> }
+data Candidate { cockpits: List<Placement>, seats: List<(Int, Seat)> }
 
 fn Candidate.cockpit_need(self) -> Need {
   @cockpits.map(cockpit => Way { part: cockpit.stem, height: cockpit.spacer_height })
@@ -79,19 +112,21 @@ fn seat_supply(truck: Truck) -> Supply {
 }
 
 // Goes down the list, and keeps each bike that can be a match together with those kept before it.
-fn bikes_to_match(bikes: [Bike], truck: Truck) -> List<Candidate> {
-  var kept = List<Candidate>()
-  for at, bike in bikes {
+fn bikes_to_match(bikes: [Bike], truck: Truck) -> List<Candidate?> {
+  claim result.size == bikes.size
+
+  var kept = List<Candidate?>()
+  for bike in bikes {
     job = bike.job(truck)
-    kept.push(Candidate {
-      bike: at,
+    candidate = Candidate {
       cockpits: search.matching_cockpits(job),
       seats: search.matching_seats(job),
-    })
+    }
 
-    is_possible = sharing.can_meet(kept.map(one => one.seat_need()), seat_supply(truck))
-      and sharing.can_meet(kept.map(one => one.cockpit_need()), cockpit_supply(truck))
-    if not is_possible { kept.truncate(kept.size - 1) }
+    together = kept.filter_map(one => one) + [candidate]
+    is_possible = sharing.can_meet(together.map(one => one.seat_need()), seat_supply(truck))
+      and sharing.can_meet(together.map(one => one.cockpit_need()), cockpit_supply(truck))
+    kept.push(if is_possible { candidate } else { none })
   }
 
   kept
