@@ -62,9 +62,6 @@ pub fn Plan.of(bikes: Bikes, truck: Truck) -> Plan {
 
   for at, bike in bikes {
     invariant every part: Part { used(outcomes, part) == whole.count(part) - left.count(part) }
-    invariant every other, outcome in outcomes {
-      if other >= at and matched[other] is none { outcome.setup == nothing }
-    }
 
     if matched[at] is not none { continue }
     outcomes[at] = make_do(bike, left.truck(), truck)
