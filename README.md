@@ -3,7 +3,7 @@
 Tells a mechanic which stem, spacers and seat post from the team truck put a rider's hands and saddle
 in their usual places on a spare frame. It also runs the older Python calculator
 (legacy/bike_fit.py), which treats spacers as rising vertically, and prints how far each version's
-setup would really be from the targets.
+setup would really be from the targets. With `--team`, it shares one truck among several bikes.
 
 ## Running it
 Building needs Python 3.11 or later and a C compiler. Keep the folder main.foreign beside the program.
@@ -39,6 +39,43 @@ The old calculator, with upright spacers, expects its hands to miss by 1.6.
 | 2 | An argument or a file is wrong, Python couldn't start, or the report couldn't be written. |
 | 3 | The new setup is a match, but the old calculator failed or its setup broke a rule. |
 
+## A team's bikes from one truck
+
+    tmp/main --team RIDER FRAME [RIDER FRAME ...] TRUCK
+
+Give one to eight bikes, most important first. Each pair is a bike of its own, even if a file is
+repeated. The old calculator isn't run.
+
+1. Going down the list, a bike is to be a match if it can be one together with all the earlier bikes
+   that are, however their parts have to be swapped about.
+2. Those bikes choose in order. Each takes its best setup that leaves the later ones their matches.
+3. The other bikes come last, in order, and each takes the nearest setup from what's left.
+
+The sheet has the rows above for each bike, and says if one would be a match with the truck to
+itself. It ends with what to take, and the tally. test/sheets has some whole ones.
+
+```text
+Take from the truck:
+1 x stem Track 110 (110.0 at -17°), 40.0 high, one way up
+1 x stem Track 120 (120.0 at -17°), 40.0 high, one way up
+1 x spacer 10.0
+1 x spacer 5.0
+1 x spacer 2.5
+2 x post Setback 350, 27.2 x 350.0, 25.0 setback, 100.0 to 280.0 deep
+
+Matches: 2 of 2.
+```
+
+| Exit code | Meaning |
+|-|-|
+| 0 | Every bike is a match. |
+| 1 | Some bike isn't. |
+| 2 | An argument or a file is wrong, Python couldn't start, or the sheet couldn't be written. |
+
+Eight bikes usually take under a tenth of a second, and a second or two at worst in the teams that
+were tried, from 40 kinds of stem, 6 sizes of spacer and 12 kinds of post. The search never gives up
+on a match, so a contrived shortage of spacers could take longer.
+
 ## The three files
 Start from those in examples/. Lengths are millimetres to one decimal place, and angles are degrees
 to two. Every field is required but `can_flip` and `steerer_length`.
@@ -60,6 +97,7 @@ to two. Every field is required but `can_flip` and `steerer_length`.
   rails, its `setback` is square to it, and it has insertion limits of its own.
 
 ## What's proved
+For one bike:
 - The new version's setup uses only a stem, spacers and a post that are in stock. It keeps within the
   frame's spacer limit, the frame's and the post's insertion limits, and the saddle's rails. Its
   spacers add up exactly to its stated height. Where the frame gives its steerer's length, its stem's
@@ -74,6 +112,15 @@ to two. Every field is required but `can_flip` and `steerer_length`.
 - Once there's a report, the exit code that's chosen is 1 exactly when the truck can't make a match.
   It's 0 exactly when the new setup is a match and the old calculator's was kept.
 
+For a team:
+- The list that's worked out to take has exactly as many of each stem, spacer size and post as the
+  bikes' setups use.
+- A bike that step 3 sets up keeps within its limits and its steerer, and its spacers add up. No
+  setup from the truck that it's handed comes nearer. It's marked as a match with the truck to itself
+  exactly when the whole truck can make one. That it's handed just what's left is only tested.
+- Each bike's verdict is worked out as a single bike's is, from its own rider and frame. The exit
+  code that's chosen is 0 if every one is MATCH, and else 1.
+
 The proofs are about the setups and the places that are worked out for them. They stop short of the
 trigonometry and of the printed words. They also say nothing of a calculation that panics, as one
 would for a place over 20 m away. A test finds that the largest parts stay well inside that.
@@ -81,6 +128,11 @@ would for a place over 20 m away. A test finds that the largest parts stay well 
 ## What's checked on every run
 Nothing is proved about the Python. Its setup is checked against the rules of stock, limits, the
 steerer and adding up, and it's proved that only a setup that obeys them is kept for the report.
+
+Nor is anything proved about the search that shares out a team's parts. Each match that it proposes is
+checked against the same rules and the rider's tolerance, and every bike's parts are counted out of
+the stock. If either check fails, the program panics and prints no sheet. So it's proved of any sheet
+that all the bikes together use no more of a part than the truck has, and that each obeys the rules.
 
 ## What's only tested
 - Working out the places. The trigonometry uses floats, rounded to a picometre. It's tested against
@@ -97,3 +149,8 @@ steerer and adding up, and it's proved that only a setup that obeys them is kept
 - The ties that NOTES.md settles, and that a height is made from the fewest spacers.
 - Reading and refusing the files, the report's layout, exit codes 2 and 3, and that the program exits
   with the code that was chosen.
+- That a team's bike is never left without a match that it could have together with the earlier
+  matched bikes, and that each takes the setup and the fewest spacers that step 2 gives it. Small drawn
+  teams are compared with a model that tries everything, and so is the search by itself.
+- A team's sheet and its time. Drawn teams of eight go through the built program, each within two
+  seconds, and their sheets are read back, measured again and counted against the truck.
