@@ -31,14 +31,8 @@ pub fn choose(need: Need, others: [Need], supply: Supply) -> Choice? {
       Search.new(others, parts)
     })
 
-    if not search.could_do_with(
-      search.everyone,
-      0,
-      handfuls.total_tenths(pile) - way.height.units,
-    ) {
-      continue
-    }
-
+    tenths_left = handfuls.total_tenths(pile) - way.height.units
+    if not search.could_do_with(search.everyone, 0, tenths_left) { continue }
     spacers = handfuls.fewest(pile, way.height, left => search.can_serve_all(left)) else continue
     return Choice { way: at, spacers }
   }
@@ -74,16 +68,16 @@ data Offer {
 }
 
 fn Search.new(needs: [Need], parts: [Count]) -> Search {
-  var users = List.filled(parts.size, Set<(Int, Length)>())
+  var offers = List.filled(parts.size, Set<(Int, Length)>())
   for bike, need in needs {
-    for way in need { users[way.part].add((bike, way.height)) }
+    for way in need { offers[way.part].add((bike, way.height)) }
   }
 
   var row = List<List<Offer>>(), latest = Map<(Int, Length), Int>()
   for part, count in parts {
-    if users[part].is_empty() { continue }
+    if offers[part].is_empty() { continue }
     for _ in 0..min(count, needs.size) {
-      row.push(users[part].map(((bike, height)) => {
+      row.push(offers[part].map(((bike, height)) => {
         Offer { bike, height, previous: latest.put((bike, height), row.size) }
       }))
     }
@@ -136,6 +130,7 @@ fn Search.can_serve(edit self, waiting: Bikes, from: Int, pile: [Spacers]) -> Bo
   untried = @dead_ends.get(state) else @row.size
 
   // Most states are solved at the first try, so easier ones are only asked about after that fails.
+  // If one fails too, that stops the handfuls as a success would.
   var is_hopeless: Bool? = none
   for move in @moves(waiting, from, untried, handfuls.total_tenths(pile)) {
     stopped_at = handfuls.first(pile, move.height, Int.max_value(), left => {
