@@ -1,7 +1,12 @@
 # Notes
 
 ## Open questions about the spec
-None.
+- Should `--whole-mm` ever cost a bike its match? Under a tight saddle tolerance, the nearest whole
+  millimetres can be outside it. The ticket doesn't say, so rules 6 and 9 win: the match is kept, in
+  tenths if it has to be. The old calculator's column isn't under those rules, so it can lose its
+  match, and then the versions can differ in a setting that both had chosen.
+- Should a post whose limits hold no whole millimetre, such as 150.2 to 150.8, stay in tenths? It does,
+  since rule 2 rules out rounding it and rule 12 rules out another post.
 
 ## Rules that must always hold
 1. I'm never told to fit a part that isn't in the truck, or more spacers of a size than it has.
@@ -20,6 +25,8 @@ None.
 9. A team's bike is never left without a match that it could have together with the earlier matched
    bikes.
 10. Each bike on a team's sheet is held to rules 1 to 5.
+11. The saddle's miss that I read is that of the depth and the slide that are printed above it.
+12. I'm told to fit the same stem, spacers and post with `--whole-mm` as without it.
 
 ## Other rules
 - The old calculator to compare with is legacy/bike_fit.py, which was written from the spec's words.
@@ -33,7 +40,16 @@ None.
 - Any length of steerer may stand above the stem. Filling or cutting it is left to the mechanic, so no
   spacers are listed or set aside for it.
 - A post's depth and the saddle's slide are set in steps of 0.1 mm, so rules 6 and 9 are about those
-  steps.
+  steps, even with `--whole-mm`.
+- `--whole-mm` rounds the depth and the slide of every setup that's shown, once the parts are chosen.
+  Each goes to the nearest whole millimetre. At .5, a depth goes deeper and a slide toward the middle
+  of the rails. The miss, the verdict and the line of differences go by the settings that are printed.
+- A depth or a slide that would round past a limit of the frame, the post or the rails is rounded the
+  other way. A depth stays in tenths if that's past a limit too.
+- If that rounding would cost the new version or a team's bike its match, each figure may go up, go
+  down or stay in tenths. Of the matches within the limits, the one with the fewest figures in tenths
+  wins, then the nearest to the target.
+- The old calculator's setup is checked before it's rounded, so rounding never excuses a broken rule.
 - The saddle is taken to be level.
 - A miss is printed rounded up to 0.1 mm, so one outside the tolerance never looks inside it. Its
   forward and upward parts are rounded to the nearest, and left out if that's 0.
