@@ -1,0 +1,66 @@
+// Gives a chosen setup's depth and slide in whole millimetres. It never changes a part.
+import ./job { Job, Length, Mm, Offset }
+import ./rules { allows, allows_seat }
+import ./setup { Seat, Setup }
+
+pub spec fn has_same_parts(a: Setup, b: Setup) -> Bool {
+  a.cockpit == b.cockpit and a.seat?.post == b.seat?.post
+}
+
+// Each figure goes to the nearest whole millimetre that its limits allow.
+pub fn nearest(job: Job, setup: Setup) -> Setup {
+  claim has_same_parts(result, setup)
+  claim if allows(job, setup) { allows(job, result) }
+  claim if setup.seat is some(exact) and allows_seat(job, exact) {
+    result.seat is some(seat)
+      and is_nearest_depth(job, exact, seat.insertion)
+      and is_nearest_slide(job, exact, seat.slide)
+  }
+
+  seat = setup.seat else return setup
+  Setup {
+    ..setup,
+    seat: Seat {
+      ..seat,
+      insertion: whole_depth(job, seat),
+      slide: whole_slide(seat.slide, job.rider.rail_travel),
+    },
+  }
+}
+
+spec fn is_whole(length: Mm) -> Bool { length.units % 10 == 0 }
+
+// If any whole depth is allowed, this is one. No other is nearer, or as near and deeper.
+spec fn is_nearest_depth(job: Job, exact: Seat, depth: Length) -> Bool {
+  moved = (depth.units - exact.insertion.units).abs()
+  (is_whole(depth) or moved == 0) and every other: Length {
+    if is_whole(other) and allows_seat(job, Seat { ..exact, insertion: other }) {
+      gap = (other.units - exact.insertion.units).abs()
+      is_whole(depth) and (moved < gap or (moved == gap and depth >= other))
+    }
+  }
+}
+
+// It's whole, and no other that's allowed is nearer, or as near and closer to the rails' middle.
+spec fn is_nearest_slide(job: Job, exact: Seat, slide: Offset) -> Bool {
+  moved = (slide.units - exact.slide.units).abs()
+  is_whole(slide) and every other: Offset {
+    if is_whole(other) and allows_seat(job, Seat { ..exact, slide: other }) {
+      gap = (other.units - exact.slide.units).abs()
+      moved < gap or (moved == gap and slide.abs() <= other.abs())
+    }
+  }
+}
+
+// The limits may be so close together that no whole depth lies between them.
+fn whole_depth(job: Job, seat: Seat) -> Length {
+  least = max(job.frame.min_insertion, seat.post.min_insertion).to_int(:ceiling)
+  most = min(job.frame.max_insertion, seat.post.max_insertion).to_int(:floor)
+  if least > most { return seat.insertion }
+  Mm(seat.insertion.to_int(:half_up).clamp(least, most))
+}
+
+fn whole_slide(slide: Offset, rail_travel: Length) -> Offset {
+  most = rail_travel.to_int(:floor)
+  Mm(slide.to_int(:half_down).clamp(-most, most))
+}

@@ -1,0 +1,55 @@
+import ./samples
+
+fn set_to(job: Job, insertion: Length, slide: Offset) -> Setup {
+  Setup { cockpit: samples.cockpit(), seat: Seat { post: job.truck.posts[1], insertion, slide } }
+}
+
+test "a depth goes to the nearest millimetre, and deeper at .5" {
+  job = samples.example()
+  cases: List<(Mm, Mm)> = [(162, 162), (162.4, 162), (162.5, 163), (163.5, 164), (162.9, 163)]
+  (exact, whole) = each(cases)
+  expect nearest(job, set_to(job, exact, 0)) == set_to(job, whole, 0)
+}
+
+test "a slide goes to the nearest millimetre, and toward the middle at .5" {
+  job = samples.example()
+  cases: List<(Mm, Mm)> = [(0, 0), (0.5, 0), (0.6, 1), (4.5, 4), (5.5, 5), (4.6, 5), (12, 12)]
+  (exact, whole) = each(cases)
+  way = each(1, -1)
+  expect nearest(job, set_to(job, 150, exact * way)) == set_to(job, 150, whole * way)
+}
+
+test "a depth isn't rounded past the frame's limits or the post's" {
+  var job = samples.example()
+  cases: List<(Mm, Mm, Mm, Mm)> = [
+    (147.2, 240, 147.3, 148),
+    (100, 162.9, 162.5, 162),
+    (147, 147.4, 147.3, 147),
+    (147.2, 147.8, 147.3, 147.3),
+  ]
+
+  (least, most, exact, whole) = each(cases)
+  if each(false, true) {
+    job.frame.min_insertion = least
+    job.frame.max_insertion = most
+  } else {
+    job.truck.posts[1].min_insertion = least
+    job.truck.posts[1].max_insertion = most
+  }
+
+  expect nearest(job, set_to(job, exact, -6.8)) == set_to(job, whole, -7)
+}
+
+test "a slide isn't rounded off the end of the rails" {
+  var job = samples.example()
+  cases: List<(Mm, Mm)> = [(12.9, 12), (0.6, 0)]
+  (travel, whole) = each(cases)
+  job.rider.rail_travel = travel
+  way = each(1, -1)
+  expect nearest(job, set_to(job, 150, travel * way)) == set_to(job, 150, whole * way)
+}
+
+test "without a post, there's nothing to round" {
+  setup = Setup { cockpit: samples.cockpit(), seat: none }
+  expect nearest(samples.example(), setup) == setup
+}
