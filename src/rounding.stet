@@ -1,7 +1,9 @@
 // Gives a chosen setup's depth and slide in whole millimetres. It never changes a part.
+import ./geometry
 import ./job { Job, Length, Mm, Offset }
 import ./rules { allows, allows_seat }
 import ./setup { Seat, Setup }
+import ./verdict { is_match }
 
 pub spec fn has_same_parts(a: Setup, b: Setup) -> Bool {
   a.cockpit == b.cockpit and a.seat?.post == b.seat?.post
@@ -63,4 +65,40 @@ fn whole_depth(job: Job, seat: Seat) -> Length {
 fn whole_slide(slide: Offset, rail_travel: Length) -> Offset {
   most = rail_travel.to_int(:floor)
   Mm(slide.to_int(:half_down).clamp(-most, most))
+}
+
+// Rounds as `nearest` does, unless that would cost the setup its match. Then either figure may go
+// the other way, or at worst stay in tenths.
+pub fn keeping_match(job: Job, setup: Setup) -> Setup {
+  claim has_same_parts(result, setup)
+  claim if allows(job, setup) { allows(job, result) }
+  claim if is_match(job, setup) { is_match(job, result) }
+  claim if is_match(job, nearest(job, setup)) or not is_match(job, setup) {
+    result == nearest(job, setup)
+  }
+
+  rounded = nearest(job, setup)
+  if is_match(job, rounded) or not is_match(job, setup) { return rounded }
+
+  exact = setup.seat else panic("a match has a seat")
+  var best = exact
+  for insertion in ways_to_give(exact.insertion) {
+    for slide in ways_to_give(exact.slide) {
+      seat = Seat { ..exact, insertion, slide }
+      other = Setup { ..setup, seat }
+      if rules.fault_in(job, other) is not none or not is_match(job, other) { continue }
+      if rank(job, seat) < rank(job, best) { best = seat }
+    }
+  }
+
+  Setup { ..setup, seat: best }
+}
+
+fn ways_to_give(length: Mm) -> [Mm; 3] {
+  [Mm(length.to_int(:floor)), Mm(length.to_int(:ceiling)), length]
+}
+
+fn rank(job: Job, seat: Seat) -> (Int, i128) {
+  in_tenths = [seat.insertion.units, seat.slide.units].count(tenths => tenths % 10 != 0)
+  (in_tenths, geometry.saddle_miss(job, seat).squared())
 }

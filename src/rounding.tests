@@ -1,3 +1,4 @@
+import ./job { Target }
 import ./samples
 
 fn set_to(job: Job, insertion: Length, slide: Offset) -> Setup {
@@ -52,4 +53,37 @@ test "a slide isn't rounded off the end of the rails" {
 test "without a post, there's nothing to round" {
   setup = Setup { cockpit: samples.cockpit(), seat: none }
   expect nearest(samples.example(), setup) == setup
+}
+
+// The saddle is nearest at 147.5 in and 6.5 back. Around that, it misses by:
+//
+//              6.0 back   6.5 back   7.0 back
+//   147.0 in   0.62       0.49       0.77
+//   147.5 in   0.53       0.04       0.47
+//   148.0 in   0.83       0.51       0.59
+fn between_marks(tolerance: Length) -> Job {
+  var job = samples.example()
+  job.rider.saddle = Target { x: -224.2, y: 710.4, tolerance }
+  job
+}
+
+test "a match is kept, with as few tenths as it can be, and then as near" {
+  cases: List<(Mm, Mm, Mm)> = [(0.9, 148, -6), (0.8, 148, -7), (0.5, 147.5, -7), (0.4, 147.5, -6.5)]
+  (tolerance, insertion, slide) = each(cases)
+  job = between_marks(tolerance)
+  expect keeping_match(job, set_to(job, 147.5, -6.5)) == set_to(job, insertion, slide)
+}
+
+test "a match isn't kept by going past a limit" {
+  var job = between_marks(0.6)
+  job.frame.max_insertion = 147.9
+  expect keeping_match(job, set_to(job, 147.5, -6.5)) == set_to(job, 147.5, -7)
+  job.rider.rail_travel = 6.9
+  expect keeping_match(job, set_to(job, 147.5, -6.5)) == set_to(job, 147, -6.5)
+}
+
+test "a setup whose hands miss has no match to keep" {
+  var job = between_marks(0.4)
+  job.rider.hands.tolerance = 0.7
+  expect keeping_match(job, set_to(job, 147.5, -6.5)) == set_to(job, 148, -6)
 }
