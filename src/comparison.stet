@@ -2,6 +2,7 @@
 import tasks
 import ./job { Job }
 import ./old_calculator { Answer, OldCalculator }
+import ./rounding { has_same_parts }
 import ./rules { Fault, allows }
 import ./search
 import ./setup { Setup }
@@ -18,7 +19,6 @@ pub type Comparison {
   pub readonly new_setup: Setup,
 }
   claim allows(@job, @new_setup)
-  claim search.is_nearest(@job, @new_setup)
   claim if is_match(@job, @new_setup) returns false { search.has_no_match(@job) }
   claim if @old_outcome is :answered(answer) { allows(@job, answer.setup) }
   claim overhang_tenths(@job, @new_setup) <= 30
@@ -34,8 +34,22 @@ spec fn overhang_tenths(job: Job, setup: Setup) -> Int {
 
 pub fn Comparison.of(job: Job) -> Comparison {
   claim result.job == job
+  claim search.is_nearest(job, result.new_setup)
 
   Comparison { job, old_outcome: ask_old_calculator(job), new_setup: search.nearest_setup(job) }
+}
+
+// Only the new version has to find a match where there is one, so the old one's may be lost.
+pub fn Comparison.round_to_whole_mm(edit self) {
+  claim @job == old @job and has_same_parts(@new_setup, old @new_setup)
+  claim if old @old_outcome is :answered(before) {
+    @old_outcome is :answered(after) and has_same_parts(after.setup, before.setup)
+  } else {
+    @old_outcome == old @old_outcome
+  }
+
+  @new_setup = rounding.keeping_match(@job, @new_setup)
+  if edit @old_outcome is :answered(answer) { answer.setup = rounding.nearest(@job, answer.setup) }
 }
 
 fn ask_old_calculator(job: Job) -> OldOutcome {

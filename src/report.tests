@@ -516,3 +516,70 @@ test "each column keeps its stem unless the steerer can't hold it" (
     }
   }
 }
+
+fn report_in_whole_mm(job: Job) -> Text {
+  var comparison = Comparison.of(job)
+  comparison.round_to_whole_mm()
+  render(comparison)
+}
+
+// The new version's seat is 150.0 in and 9.0 back.
+test "in whole millimetres, the versions differ only if their printed settings do" {
+  cases: List<(Mm, Mm, Str)> = [
+    (150.4, -9.5, "Both versions choose the same setup.\n"),
+    (150.5, -9, "The versions differ in: post depth.\n"),
+    (149.5, -8.5, "The versions differ in: saddle on rails.\n"),
+  ]
+
+  (insertion, slide, summary) = each(cases)
+  setup = Setup { cockpit: samples.cockpit(), seat: Seat { ..samples.seat(), insertion, slide } }
+  OldCalculator.calculate.answer_next(:ok(Answer { setup, believed_hands_miss: none }))
+  expect report_in_whole_mm(samples.example()).ends_with(summary)
+}
+
+test "rounding doesn't excuse an old setup that breaks a rule" {
+  setup = Setup { cockpit: none, seat: Seat { ..samples.seat(), insertion: 99.9 } }
+  OldCalculator.calculate.answer_next(:ok(Answer { setup, believed_hands_miss: none }))
+  expect report_in_whole_mm(samples.example())
+    .ends_with("because too little of its seat post is in the frame.\n")
+}
+
+test "rounding can cost the old calculator its match, but not the new version" {
+  var job = samples.example()
+  job.rider.hands.tolerance = 11
+  job.rider.saddle = Target { x: -224.5, y: 710.6, tolerance: 0.4 }
+  expect row(report_on(job), "Verdict") == ["MATCH", "MATCH"]
+
+  report = report_in_whole_mm(job)
+  expect row(report, "Post depth") == ["147.0 in, 203.0 showing", "147.3 in, 202.7 showing"]
+  expect row(report, "Saddle on rails") == ["7.0 back", "7.0 back"]
+  expect row(report, "Saddle misses by") == ["0.5 (0.3 back, 0.3 high)", "0.3 (0.2 back)"]
+  expect row(report, "Verdict") == ["no match", "MATCH"]
+  expect report.contains("The versions differ in: stem, post depth.\n")
+}
+
+test "in whole millimetres, the parts are the same and the miss is the printed setting's" (
+  variation: Variation,
+  tolerance: samples.Steps,
+) {
+  var job = variation.job()
+  job.rider.hands.tolerance = 100
+  job.rider.saddle.tolerance = Mm.units(tolerance)
+  job.truck.posts[1].count = 1
+  (exact, rounded) = (report_on(job), report_in_whole_mm(job))
+  for label in ["Stem", "Stem clamp", "Spacers", "Seat post", "Post size", "Hands miss by"] {
+    expect row(rounded, label) == row(exact, label)
+  }
+
+  expect row(rounded, "Verdict")[1] == row(exact, "Verdict")[1]
+  for version in 0..2 {
+    seat = read_seat(rounded, version, job.truck)
+    expect rules.fault_in(job, Setup { cockpit: none, seat }) is none
+    expect_miss(row(rounded, "Saddle misses by")[version], geometry.saddle_miss(job, seat))
+
+    has_match_to_keep = version == 1 and row(exact, "Verdict")[1] == "MATCH"
+    if not has_match_to_keep {
+      expect seat.insertion.units % 10 == 0 and seat.slide.units % 10 == 0
+    }
+  }
+}

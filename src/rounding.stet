@@ -10,7 +10,7 @@ pub spec fn has_same_parts(a: Setup, b: Setup) -> Bool {
 }
 
 // Each figure goes to the nearest whole millimetre that its limits allow.
-pub fn nearest(job: Job, setup: Setup) -> Setup {
+pub fn nearest(job: Job, take setup: Setup) -> Setup {
   claim has_same_parts(result, setup)
   claim if allows(job, setup) { allows(job, result) }
   claim if setup.seat is some(exact) and allows_seat(job, exact) {
@@ -69,7 +69,7 @@ fn whole_slide(slide: Offset, rail_travel: Length) -> Offset {
 
 // Rounds as `nearest` does, unless that would cost the setup its match. Then either figure may go
 // the other way, or at worst stay in tenths.
-pub fn keeping_match(job: Job, setup: Setup) -> Setup {
+pub fn keeping_match(job: Job, take setup: Setup) -> Setup {
   claim has_same_parts(result, setup)
   claim if allows(job, setup) { allows(job, result) }
   claim if is_match(job, setup) { is_match(job, result) }
