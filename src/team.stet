@@ -1,5 +1,6 @@
 // Sets up several bikes from one truck.
 import ./job { Frame, Job, Rider, Truck }
+import ./rounding { has_same_parts }
 import ./rules { allows }
 import ./search { Placement }
 import ./setup { Cockpit, Seat, Setup }
@@ -83,6 +84,22 @@ fn make_do(bike: Bike, left: Truck, whole: Truck) -> Outcome {
     job,
     setup: search.nearest_setup(job),
     lost_to_sharing: is_match(alone, search.nearest_setup(alone)),
+  }
+}
+
+pub fn Plan.round_to_whole_mm(edit self) {
+  claim @to_take == old @to_take and @outcomes.size == (old @outcomes).size
+  claim every at, outcome in @outcomes {
+    before = (old @outcomes)[at]
+    outcome.job == before.job
+      and outcome.lost_to_sharing == before.lost_to_sharing
+      and has_same_parts(outcome.setup, before.setup)
+      and (if allows(before.job, before.setup) { allows(outcome.job, outcome.setup) })
+      and (if is_match(before.job, before.setup) { is_match(outcome.job, outcome.setup) })
+  }
+
+  for edit outcome in @outcomes {
+    outcome.setup = rounding.keeping_match(outcome.job, outcome.setup)
   }
 }
 

@@ -32,6 +32,25 @@ test "a bike that can't be a match takes nothing that a later match needs" {
   expect verdicts(plan) == [false, true] and not plan.outcomes[0].lost_to_sharing
 }
 
+test "every bike's saddle is rounded, match or not, and none loses its match" {
+  var truck = samples.example().truck
+  truck.stems[4].count = 2
+  truck.spacers = [spacers(10, 6)]
+  truck.posts[1].count = 3
+  var easy = fussy(), tight = fussy()
+  easy.rider.saddle = Target { x: -224.5, y: 710.6, tolerance: 0.5 }
+  tight.rider.saddle = Target { ..easy.rider.saddle, tolerance: 0.2 }
+  var plan = Plan.of([easy, tight, tight], truck)
+  plan.round_to_whole_mm()
+  settings: List<(Mm, Mm)> = [(147, -7), (147.3, -6.8), (147, -7)]
+  for at, (insertion, slide) in settings {
+    seat = plan.outcomes[at].setup.seat else panic("there's a post for each")
+    expect seat.insertion == insertion and seat.slide == slide
+  }
+
+  expect verdicts(plan) == [true, true, false] and plan.outcomes[2].lost_to_sharing
+}
+
 // The rest is a model of the ticket's words. It shares no search with the code but today's.
 fn add_up<T: Copy + Equal>(lines: [(T, Int)]) -> List<(T, Int)> {
   var sums = List<(T, Int)>()
