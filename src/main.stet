@@ -1,5 +1,5 @@
-// same-position RIDER FRAME TRUCK
-// same-position --team RIDER FRAME [RIDER FRAME ...] TRUCK
+// same-position [--whole-mm] RIDER FRAME TRUCK
+// same-position [--whole-mm] --team RIDER FRAME [RIDER FRAME ...] TRUCK
 import cli
 import io
 import json { Json }
@@ -13,7 +13,8 @@ import ./verdict
 
 // Copies a rider's position to a spare frame, and compares the setup with the old calculator's.
 data Options {
-  team: Bool,  // set up 1 to 8 bikes from one truck: RIDER FRAME [RIDER FRAME ...] TRUCK
+  team: Bool,      // set up 1 to 8 bikes from one truck: RIDER FRAME [RIDER FRAME ...] TRUCK
+  whole_mm: Bool,  // round the post's depth and the saddle's slide to whole millimetres
   // RIDER FRAME TRUCK, as JSON: a position, a spare frame, the parts in stock
   files: List<cli.File>,
 }
@@ -71,10 +72,12 @@ fn main() -> u8 {
   }
 
   (output, exit) = if options.team {
-    plan = Plan.of(bikes, truck)
+    var plan = Plan.of(bikes, truck)
+    if options.whole_mm { plan.round_to_whole_mm() }
     (sheet.render(plan), exit_for_team(plan))
   } else {
-    comparison = Comparison.of(bikes[0].job(truck))
+    var comparison = Comparison.of(bikes[0].job(truck))
+    if options.whole_mm { comparison.round_to_whole_mm() }
     (report.render(comparison), exit_for(comparison))
   }
 

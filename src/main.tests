@@ -145,8 +145,7 @@ test "any team that can be read gets a sheet" (bikes: team.Bikes, truck: Truck) 
 // The cases that came with --team. Their sheets are in test/sheets.
 const sheets = embed "../test/sheets/"
 
-fn expect_sheet(name: Str, exit_code: u8, bikes: [(Rider, Frame)], truck: Truck) {
-  Env.arguments = ["--team"]
+fn add_operands(bikes: [(Rider, Frame)], truck: Truck) {
   for at, bike in bikes {
     Fs.files["rider{at}"] = json.encode(bike.0).into_bytes()
     Fs.files["frame{at}"] = json.encode(bike.1).into_bytes()
@@ -155,6 +154,11 @@ fn expect_sheet(name: Str, exit_code: u8, bikes: [(Rider, Frame)], truck: Truck)
 
   Fs.files["truck"] = json.encode(truck).into_bytes()
   Env.arguments.push("truck")
+}
+
+fn expect_sheet(name: Str, exit_code: u8, bikes: [(Rider, Frame)], truck: Truck) {
+  Env.arguments = ["--team"]
+  add_operands(bikes, truck)
   (_, expected) = sheets.first_where(file => file.0 == "{name}.txt") else panic("no such sheet")
   expect main() == exit_code and Stdout.out == expected
 }
@@ -311,4 +315,67 @@ test "a later bike's bad frame is named, and there's no sheet" {
   Fs.files["bent.json"] = frame_json.replace("72.5", "95")
   Env.arguments = ["--team", "rider", "frame", "rider", "bent.json", "truck"]
   expect main() == 2 and Stdout.out == "" and Log.lines.any(line => line.contains("bent.json"))
+}
+
+// The cases that came with --whole-mm. What they print is in test/whole_mm.
+const whole_mm_outputs = embed "../test/whole_mm/"
+
+fn expect_output(name: Str, exit_code: u8, options: List<Text>, bikes: [(Rider, Frame)]) {
+  Env.arguments = options
+  add_operands(bikes, samples.example().truck)
+  (_, expected) =
+    whole_mm_outputs.first_where(file => file.0 == "{name}.txt") else panic("no such output")
+  expect main() == exit_code and Stdout.out == expected
+}
+
+fn seated_at(name: Str, saddle: Place) -> Rider { rider_at(name, (489, 592), 3, saddle) }
+fn ines() -> Rider { seated_at("Ines Roca", (-224.5, 710.6)) }
+
+test "--whole-mm rounds both columns, and measures the saddle there" {
+  expect_output("rounded", 0, ["--whole-mm"], [(ines(), spare_54())])
+}
+
+test "without --whole-mm, the same saddle is set in tenths" {
+  expect_output("without_option", 0, [], [(ines(), spare_54())])
+}
+
+test "162.5 in and 4.5 forward become 163.0 in and 4.0 forward" {
+  expect_output("halves", 0, ["--whole-mm"], [(seated_at("Tove Lind", (-185, 702.9)), spare_54())])
+}
+
+test "a slide that rounds to nothing reads centred" {
+  ada = seated_at("Ada Brandt", (-220.5, 718.9))
+  expect_output("centred", 0, ["--whole-mm"], [(ada, spare_54())])
+}
+
+test "a saddle that's no match is rounded too" {
+  expect_output("no_match", 1, ["--whole-mm"], [(seated_at("Lena Voss", (-238, 711)), spare_54())])
+}
+
+test "where no post fits, --whole-mm leaves the cells alone" {
+  expect_output(
+    "no_post",
+    1,
+    ["--whole-mm"],
+    [(ines(), Frame { ..spare_54(), post_diameter: 30.9 })],
+  )
+}
+
+test "--whole-mm rounds every bike on a team's sheet" {
+  frame = Frame { ..spare_56(), stack: 552, seat_angle: 73.5, steerer_length: 80 }
+  bikes = [
+    (ines(), spare_54()),
+    (rider_at("Noor Haddad", (490, 605), 3, (-225.8, 704.5)), frame),
+    (seated_at("Ada Brandt", (-213.4, 703)), spare_54()),
+  ]
+
+  expect_output("team", 1, ["--team", "--whole-mm"], bikes)
+}
+
+test "any job that can be read keeps its exit code in whole millimetres" (job: Job) {
+  OldCalculator.calculate.answer_next(:timed_out)
+  var comparison = Comparison.of(job)
+  exit = exit_for(comparison)
+  comparison.round_to_whole_mm()
+  expect exit_for(comparison) == exit and report.render(comparison).contains("Verdict")
 }

@@ -17,6 +17,9 @@ expect_exit() {
 expect_exit 0 rider.json frame.json truck.json
 diff report.txt out
 
+expect_exit 0 --help
+cat out err | grep -q -e --whole-mm
+
 echo '{ "stems": [], "spacers": [], "posts": [] }' > empty.json
 expect_exit 1 rider.json frame.json empty.json
 grep -q 'none in stock' out
