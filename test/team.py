@@ -47,9 +47,19 @@ def drawn_bike(rng, tolerance):
     return rider, frame
 
 
+def rows_of(block):
+    return dict(re.findall(r"^(.+?)  +(.+)$", block, re.M))
+
+
+def setting_in(rows):
+    rails = rows["Saddle on rails"].split()
+    slide = 0 if rails == ["centred"] else float(rails[0]) * dict(forward=1, back=-1)[rails[1]]
+    return float(rows["Post depth"].split()[0]), slide
+
+
 def check_bike(block, rider, frame, used):
     """Adds a bike's parts to `used`, and returns whether it's a match."""
-    rows = dict(re.findall(r"^(.+?)  +(.+)$", block, re.M))
+    rows = rows_of(block)
     is_near = rows["Spacers"] != "-" and rows["Post size"] != "-"
     if rows["Spacers"] != "-":
         name, length, angle = re.fullmatch(r"(\S+) \((\S+) .* (\S+)°\)", rows["Stem"]).groups()
@@ -60,25 +70,28 @@ def check_bike(block, rider, frame, used):
         used.update({name: 1} | {size: count for count, size in stack})
         is_near &= is_within(hands_at(frame, float(length), float(angle), height), rider["hands"])
     if rows["Post size"] != "-":
-        depth, _, showing, _ = rows["Post depth"].split()
-        rails = rows["Saddle on rails"].split()
-        slide = 0 if rails == ["centred"] else float(rails[0]) * dict(forward=1, back=-1)[rails[1]]
-        assert frame["min_insertion"] <= float(depth) <= frame["max_insertion"], block
+        depth, slide = setting_in(rows)
+        assert frame["min_insertion"] <= depth <= frame["max_insertion"], block
         assert abs(slide) <= rider["rail_travel"], block
         used[rows["Seat post"]] += 1
-        setback = float(rows["Post size"].split()[-2])
-        is_near &= is_within(saddle_at(rider, frame, setback, float(showing), slide), rider["saddle"])
+        _, _, length, setback, _ = rows["Post size"].replace(",", "").split()
+        showing = float(rows["Post depth"].split()[2])
+        assert round(depth + showing, 1) == float(length), block
+        saddle = saddle_at(rider, frame, float(setback), showing, slide)
+        miss = abs(saddle - complex(rider["saddle"]["x"], rider["saddle"]["y"]))
+        assert -1e-8 <= float(rows["Saddle misses by"].split()[0]) - miss <= 0.1 + 1e-8, block
+        is_near &= is_within(saddle, rider["saddle"])
     assert rows["Verdict"] == ("MATCH" if is_near else "no match"), block
     return is_near
 
 
-def run(bikes, truck, seconds):
+def checked_sheet(bikes, truck, seconds, *options):
     files = [part for bike in bikes for part in bike] + [truck]
     for at, contents in enumerate(files):
         Path(f"{at}.json").write_text(json.dumps(contents))
 
     # The limit is on processor time, so that a busy machine doesn't fail it.
-    done = subprocess.run([os.environ["PROGRAM"], "--team", *(f"{at}.json" for at in range(len(files)))],
+    done = subprocess.run([os.environ["PROGRAM"], "--team", *options, *(f"{at}.json" for at in range(len(files)))],
                           capture_output=True, encoding="utf-8",
                           preexec_fn=lambda: resource.setrlimit(resource.RLIMIT_CPU, (seconds, seconds)))
     assert done.returncode in (0, 1), done
@@ -92,7 +105,41 @@ def run(bikes, truck, seconds):
     in_stock = {part["name"]: part["count"] for part in truck["stems"] + truck["posts"]}
     in_stock |= {f"{size['thickness']:.1f}": size["count"] for size in truck["spacers"]}
     assert all(count <= in_stock[name] for name, count in used.items()), done
-    return matches, done.stdout.count("With the truck to itself")
+    return done.stdout
+
+
+def run(bikes, truck, seconds):
+    sheet = checked_sheet(bikes, truck, seconds)
+    return sheet.count("MATCH"), sheet.count("With the truck to itself")
+
+
+def check_rounding(exact, rounded, rider, frame):
+    """Compares one bike's rows without and with --whole-mm, and returns which rule decided its setting."""
+    depth, slide = setting_in(exact)
+    asked = math.floor(depth + 0.5), math.copysign(math.ceil(abs(slide) - 0.5), slide)
+
+    # The posts' own limits are wider than the frames'.
+    depths = range(math.ceil(frame["min_insertion"]), math.floor(frame["max_insertion"]) + 1)
+    slides = range(-int(rider["rail_travel"]), int(rider["rail_travel"]) + 1)
+    allowed = (min(depths, key=lambda whole: abs(whole - asked[0]), default=depth),
+               min(slides, key=lambda whole: abs(whole - asked[1])))
+
+    _, _, length, setback, _ = exact["Post size"].replace(",", "").split()
+    saddle = saddle_at(rider, frame, float(setback), float(length) - allowed[0], allowed[1])
+    if exact["Verdict"] == "MATCH" and not is_within(saddle, rider["saddle"]):
+        assert all(abs(a - b) < 1 for a, b in zip(setting_in(rounded), (depth, slide))), rounded
+        return "match"
+    assert setting_in(rounded) == allowed, rounded
+    return "nearest" if allowed == asked else "limit"
+
+
+def run_in_whole_mm(bikes, truck, seconds):
+    """Checks that --whole-mm changes only the saddles' settings, and counts the rules that decided them."""
+    sheets = [checked_sheet(bikes, truck, seconds), checked_sheet(bikes, truck, seconds, "--whole-mm")]
+    rest = [re.sub(r"(?m)^(Post depth|Saddle on rails|Saddle misses by) +[^- ].*$", "", sheet) for sheet in sheets]
+    assert rest[0] == rest[1], sheets
+    pairs = zip(*(map(rows_of, sheet.split("\n\n")) for sheet in sheets), bikes)
+    return Counter(check_rounding(exact, rounded, *bike) for exact, rounded, bike in pairs if exact["Post size"] != "-")
 
 
 # These have the ticket's 40 kinds of stem, 6 sizes of spacer and 12 kinds of post.
@@ -114,3 +161,18 @@ assert 30 <= sum(lost > 0 for _, lost in totals) <= 130, totals
 truck = truck_of(range(60, 160), range(0, 20, 2), [(tenths / 10, 100) for tenths in range(1, 201)],
                  range(300, 400, 4), range(40), lambda: 1)
 assert run([drawn_bike(rng, 3) for _ in range(8)], truck, seconds=30) == (8, 0)
+assert run_in_whole_mm([drawn_bike(rng, 3) for _ in range(8)], truck, seconds=30).total() == 8
+
+# These have limits in tenths and tight tolerances, so that rounding often runs into them.
+decided = Counter()
+for _ in range(60):
+    bikes = [drawn_bike(rng, 10) for _ in range(8)]
+    for rider, frame in bikes:
+        least = rng.randint(1400, 1550)
+        frame.update(min_insertion=least / 10, max_insertion=(least + rng.choice([4, 15, 300])) / 10)
+        rider.update(rail_travel=rng.randint(0, 150) / 10)
+        rider["saddle"].update(y=rng.randint(7000, 7100) / 10, tolerance=rng.choice([0.2, 0.4, 0.6, 2]))
+    truck = truck_of([100, 110, 120], [6, 17], [(10, 20), (5, 8)], [350], [0, 10, 15, 25], lambda: rng.randint(1, 3))
+    decided += run_in_whole_mm(bikes, truck, seconds=2)
+
+assert all(decided[rule] >= 10 for rule in ["nearest", "limit", "match"]), decided
