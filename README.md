@@ -4,6 +4,7 @@ Tells a mechanic which stem, spacers and seat post from the team truck put a rid
 in their usual places on a spare frame. It also runs the older Python calculator
 (legacy/bike_fit.py), which treats spacers as rising vertically, and prints how far each version's
 setup would really be from the targets. With `--team`, it shares one truck among several bikes.
+With `--whole-mm`, it gives the saddle's setting in whole millimetres.
 
 ## Running it
 Building needs Python 3.11 or later and a C compiler. Keep the folder main.foreign beside the program.
@@ -35,7 +36,7 @@ The old calculator, with upright spacers, expects its hands to miss by 1.6.
 | Exit code | Meaning |
 |-|-|
 | 0 | The new setup is a match. |
-| 1 | It isn't. The nearest that the truck allows is shown. |
+| 1 | It isn't. The nearest that the truck allows is shown, rounded if you gave `--whole-mm`. |
 | 2 | An argument or a file is wrong, Python couldn't start, or the report couldn't be written. |
 | 3 | The new setup is a match, but the old calculator failed or its setup broke a rule. |
 
@@ -76,6 +77,25 @@ Eight bikes usually take under a tenth of a second, and a second or two at worst
 were tried, from 40 kinds of stem, 6 sizes of spacer and 12 kinds of post. The search never gives up
 on a match, so a contrived shortage of spacers could take longer.
 
+## The saddle in whole millimetres
+
+    tmp/main --whole-mm RIDER FRAME TRUCK
+    tmp/main --whole-mm --team RIDER FRAME [RIDER FRAME ...] TRUCK
+
+The parts are chosen as they are without the option. Then the post's depth and the saddle's slide are
+each rounded to the nearest whole millimetre, in both columns and for every bike of a team. At .5, a
+depth goes deeper and a slide goes toward the middle of the rails, so 162.5 in and 4.5 forward become
+163.0 in and 4.0 forward. The saddle's miss, the verdict and the line of differences go by the
+settings that are printed. Spacers aren't rounded.
+
+Two things come before the nearest millimetre:
+- **The limits.** A figure that would round past a limit of the frame, the post or the rails is rounded
+  the other way. A depth stays in tenths if its limits hold no whole millimetre.
+- **A match.** If rounding would cost the new version or a team's bike its match, a figure is rounded
+  the other way, or at worst stays in tenths. The old calculator's setup can lose its match.
+
+So **if a figure still has tenths, don't round it yourself.** That would break a limit or lose the match.
+
 ## The three files
 Start from those in examples/. Lengths are millimetres to one decimal place, and angles are degrees
 to two. Every field is required but `can_flip` and `steerer_length`.
@@ -104,7 +124,8 @@ For one bike:
   top is at most 3.0 above the steerer's.
 - If any setup that obeys those rules is a match, the new version's is one. That covers every stem
   either way up, every handful of spacers, and every post, depth and slide in steps of 0.1 mm.
-- Match or not, no such setup puts the hands nearer, or has a smaller printed miss at the saddle.
+- Match or not, no such setup puts the hands nearer. Nor has any a smaller printed miss at the saddle,
+  before `--whole-mm` rounds it.
 - The list of spacers that's worked out for a column has each size once, thickest first. It has as
   many of each size as the setup does, and adds up to the same height. Printing it is only tested.
 - A setup's verdict is MATCH exactly when the places worked out for its hands and its saddle are both
@@ -116,10 +137,19 @@ For a team:
 - The list that's worked out to take has exactly as many of each stem, spacer size and post as the
   bikes' setups use.
 - A bike that step 3 sets up keeps within its limits and its steerer, and its spacers add up. No
-  setup from the truck that it's handed comes nearer. It's marked as a match with the truck to itself
-  exactly when the whole truck can make one. That it's handed just what's left is only tested.
+  setup from the truck that it's handed comes nearer, before `--whole-mm` rounds it. It's marked as a
+  match with the truck to itself exactly when the whole truck can make one. That it's handed just
+  what's left is only tested.
 - Each bike's verdict is worked out as a single bike's is, from its own rider and frame. The exit
   code that's chosen is 0 if every one is MATCH, and else 1.
+
+With `--whole-mm`:
+- Rounding changes no stem, spacer or post, in either column or on any bike, nor the list to take.
+- A rounded setup still keeps within the insertion limits and the rails.
+- The new version, and each bike of a team, keeps any match that it had.
+- The rounding gives the nearest whole depth and slide that the limits allow, with .5 going as above.
+  It only departs from those to keep a match. That it's applied to every setup that's shown is only
+  tested, and so is which setting keeps a match.
 
 The proofs are about the setups and the places that are worked out for them. They stop short of the
 trigonometry and of the printed words. They also say nothing of a calculation that panics, as one
@@ -141,6 +171,8 @@ that all the bikes together use no more of a part than the truck has, and that e
 - That the report prints the setups that were measured, each in its own column. Generated setups are
   printed, read back from the words and measured again.
 - That two stems or posts of one name are printed alike only if either can be fitted for the other.
+- That with `--whole-mm`, the saddle's printed miss is that of the printed depth and slide. Drawn jobs
+  and teams are printed with and without it, read back, compared and measured again.
 - The line that says where the versions differ, for every combination of differences.
 - That the miss which the old calculator expects is rounded as the measured ones are.
 - Whether a missing stem reads `none fits` or `none in stock`, and which reason is given for an old
