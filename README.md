@@ -117,57 +117,58 @@ to two. Every field is required but `can_flip` and `steerer_length`.
   rails, its `setback` is square to it, and it has insertion limits of its own.
 
 ## What's proved
+The proofs are about the setups that the program works out. Reading the files, the trigonometry that
+places the hands and the saddle, and printing are only tested. Nor do the proofs say how long a run
+takes, or that it never stops with an internal error (a panic).
+
 For one bike:
-- The new version's setup uses only a stem, spacers and a post that are in stock. It keeps within the
-  frame's spacer limit, the frame's and the post's insertion limits, and the saddle's rails. Its
-  spacers add up exactly to its stated height. Where the frame gives its steerer's length, its stem's
-  top is at most 3.0 above the steerer's.
-- If any setup that obeys those rules is a match, the new version's is one. That covers every stem
-  either way up, every handful of spacers, and every post, depth and slide in steps of 0.1 mm.
-- Match or not, no such setup puts the hands nearer. Nor has any a smaller printed miss at the saddle,
-  before `--whole-mm` rounds it.
-- The list of spacers that's worked out for a column has each size once, thickest first. It has as
-  many of each size as the setup does, and adds up to the same height. Printing it is only tested.
-- A setup's verdict is MATCH exactly when the places worked out for its hands and its saddle are both
-  within tolerance.
-- Once there's a report, the exit code that's chosen is 1 exactly when the truck can't make a match.
-  It's 0 exactly when the new setup is a match and the old calculator's was kept.
+- The new version uses only a stem, spacers and a post that are in stock.
+- It keeps within the frame's spacer limit, the frame's and the post's insertion limits, and the saddle's
+  rails. Where the frame gives its steerer's length, the stem's top is at most 3.0 above the steerer's.
+- Its spacers add up exactly to its stated height.
+- If any setup that obeys those rules is a match, the new version finds a match. That covers every stem,
+  either way up if it can flip, every handful of spacers, and every post, depth and slide in steps of 0.1 mm.
+- Match or not, no such setup puts the hands nearer. Nor does any put the saddle nearer, going by misses
+  rounded up to 0.1 mm. `--whole-mm` may then move the saddle further off.
+- In both columns, the list of spacers has each size once, thickest first, and is exactly the setup's.
+- The verdict is MATCH exactly when the hands and the saddle are both within tolerance.
+- Once there's a report, the exit code is 1 exactly when the truck can't make a match. It's 0 exactly
+  when the new setup is a match and the old calculator's is shown too.
 
 For a team:
-- The list that's worked out to take has exactly as many of each stem, spacer size and post as the
-  bikes' setups use.
-- A bike that step 3 sets up keeps within its limits and its steerer, and its spacers add up. No
-  setup from the truck that it's handed comes nearer, before `--whole-mm` rounds it. It's marked as a
-  match with the truck to itself exactly when the whole truck can make one. That it's handed just
-  what's left is only tested.
-- Each bike's verdict is worked out as a single bike's is, from its own rider and frame. The exit
-  code that's chosen is 0 if every one is MATCH, and else 1.
+- The list to take has exactly as many of each stem, spacer size and post as the bikes use.
+- A bike's verdict is MATCH exactly when its hands and its saddle are within its own rider's tolerances.
+  The exit code is 0 if every bike is a match, and else 1.
+- A bike that's left without a match (step 3) gets the nearest setup from what's left, within the same
+  limits as a single bike. It's said to be a match with the truck to itself exactly when it would be.
+  Only the choosing and that test are proved. That they're given the right parts to choose from, and
+  that their answers reach the sheet, is only tested.
+
+Which of a team's bikes get a match, and with which parts (steps 1 and 2), is only tested.
 
 With `--whole-mm`:
 - Rounding changes no stem, spacer or post, in either column or on any bike, nor the list to take.
 - A rounded setup still keeps within the insertion limits and the rails.
 - The new version, and each bike of a team, keeps any match that it had.
-- The rounding gives the nearest whole depth and slide that the limits allow, with .5 going as above.
-  It only departs from those to keep a match. That it's applied to every setup that's shown is only
-  tested, and so is which setting keeps a match.
-
-The proofs are about the setups and the places that are worked out for them. They stop short of the
-trigonometry and of the printed words. They also say nothing of a calculation that panics, as one
-would for a place over 20 m away. A test finds that the largest parts stay well inside that.
+- Rounding gives the nearest whole depth and slide that the limits allow, with .5 going as above, unless
+  that would lose such a match. Which setting it gives then is only tested. So is that every setup
+  that's shown gets rounded.
 
 ## What's checked on every run
-Nothing is proved about the Python. Its setup is checked against the rules of stock, limits, the
+Nothing is proved about the old calculator. Its setup is checked against the rules of stock, limits, the
 steerer and adding up, and it's proved that only a setup that obeys them is kept for the report.
 
 Nor is anything proved about the search that shares out a team's parts. Each match that it proposes is
 checked against the same rules and the rider's tolerance, and every bike's parts are counted out of
-the stock. If either check fails, the program panics and prints no sheet. So it's proved of any sheet
-that all the bikes together use no more of a part than the truck has, and that each obeys the rules.
+the stock. If either check fails, the program panics and prints no sheet. It's proved that those checks
+are enough: if there's a sheet, each bike obeys the rules, and together they use no more of a part than
+the truck has.
 
 ## What's only tested
 - Working out the places. The trigonometry uses floats, rounded to a picometre. It's tested against
   cases done by hand, a second calculation with vectors, and the old calculator, which has to choose
-  the same seat, and put the hands in the same place where no spacers are used.
+  the same seat, and put the hands in the same place where no spacers are used. A place over 20 m away
+  would panic, and a test finds that the largest parts stay well inside that.
 - That the report prints the setups that were measured, each in its own column. Generated setups are
   printed, read back from the words and measured again.
 - That two stems or posts of one name are printed alike only if either can be fitted for the other.
