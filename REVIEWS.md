@@ -71,3 +71,64 @@ what's given.
   and nulls; exponents and too many decimals; the largest counts and lengths; names with newlines, escapes,
   wide characters or 100,000 letters; a folder or `-` for a file; and the program through a link, or
   without main.foreign. Each was read rightly or refused.
+
+## 2027-01-09, a second look, of 2941870
+One small bug was found: a tie between stems can go to the wrong one. No false MATCH, panic or broken
+limit was seen. The slow `--team` above is still open, and matters more. Its script took 92 s and 42 MB.
+
+### Bug: of two equally near stems, the one listed second can win
+**Input.** Two stems that differ only in their names and their clamps. After `stet build`, run this Python
+from the project's top:
+
+```python
+import json, subprocess
+rider, frame, truck = (json.load(open(f"examples/{name}.json")) for name in ["rider", "frame", "truck"])
+rider["hands"].update(x=477, y=587)
+frame.update(head_angle=71, headset_cover=16.8)
+truck["stems"] = [dict(name=name, length=110, angle=-20, clamp_height=clamp, count=1)
+                  for name, clamp in [("First", 40.2), ("Second", 50.2)]]
+for name, value in dict(rider=rider, frame=frame, truck=truck).items():
+    json.dump(value, open(f"tmp/{name}.json", "w"))
+subprocess.run(["tmp/main", "tmp/rider.json", "tmp/frame.json", "tmp/truck.json"])
+```
+
+**Right answer.** `First`, on `20.0 = 2 x 10.0`. NOTES.md says "Of equally near cockpits, the stem listed
+first wins". First on 20 and Second on 15 both put the middle of the clamp 56.9 up the steerer, since
+16.8 + 20 + 20.1 = 16.8 + 15 + 25.1. So the hands are in exactly the same place.
+
+**What it did.** The new geometry chose `Second`, on `15.0 = 1 x 10.0 + 1 x 5.0`, and so did `--team`.
+
+It's rare, and harms little, since the position is the same. It took a search aimed at such ties, and
+showed only with clamps given in tenths.
+
+### For the owner to decide
+These follow README.md and NOTES.md. The files are those in examples/, but for what's given.
+
+6. **Should two equally good handfuls count as a difference?** Put the hands at (487, 596), and leave Track
+   120 as the only stem, with four spacers of 5, two of 10 and three of 15, in that order. The columns read
+   `35.0 = 2 x 15.0 + 1 x 5.0` and `35.0 = 1 x 15.0 + 2 x 10.0`, above "The versions differ in: spacers."
+   The height and the number are the same, so the geometry isn't why, though a reader would think so.
+7. **Should `--whole-mm` keep the saddle within tolerance when the hands aren't?** Put the hands at
+   (520, 592), and the saddle at (-225.5, 708.5) with a tolerance of 0.5. The bike is no match either way,
+   but the option takes the saddle's miss from 0.1 to 0.8. With hands that match, it's kept within 0.5.
+8. **Should a post at its very limit lose a tie?** List a 300 post and then a 400, both otherwise like
+   Setback 350. The 300 is chosen, at `100.0 in`, which is the least that it allows. The 400 would put the
+   saddle in the same place at 200 deep. So setting the chosen one a hair high breaks its limit.
+
+### What was tried
+- The old calculator's column, which the first review's model left out. On 4,000 drawn bikes, its stem,
+  the hands' real and expected misses, its being withheld, the line of differences and the exit code
+  agreed with legacy/bike_fit.py called directly and measured again. Each bike also got the same answer as
+  a team of one, and the same verdict from a shuffled truck. On 2,400 more, with seat angles from 30 to
+  90, both versions chose the same seat.
+- 4,000 teams of eight built from a known answer, with exactly the spacers that it needs. All matched 8
+  of 8. With one spacer fewer, shuffling the truck changed no verdict, and reversing the team never
+  turned a shortage into 8 of 8.
+- Time, with 6 sizes of spacer and none under 1 mm: those teams, and 6,000 with tolerances from 0.3 to 20.
+  The slowest took 0.7 s. A truck of 200,000 stems took 6 s, and eight bikes with a tolerance and a spacer
+  limit of 2,000 took 2.4 s.
+- The call to Python: running out of its minute, four signals in the middle of it, and 40 runs at once.
+  No process was left behind. An empty or misleading environment, and a bike_fit.py or decimal.py in the
+  working folder, changed nothing.
+- Pipes for files, closed standard streams, Latin-1, UTF-16 and CRLF, odd file names, names with NUL or
+  direction marks, swapped files, and options repeated or put last. Each was read rightly or refused.
