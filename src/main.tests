@@ -306,6 +306,32 @@ test "eight bikes share a truck that can match seven" {
   expect_sheet("eight_bikes", 1, bikes, truck)
 }
 
+test "eight bikes share thin shims and few middling spacers" {
+  var truck = samples.example().truck
+  for edit stem in truck.stems { stem.count = 8 }
+  for edit post in truck.posts { post.count = 8 }
+  truck.spacers = [
+    spacers(10, 30),
+    spacers(2, 3),
+    spacers(0.5, 20),
+    spacers(0.3, 20),
+    spacers(0.2, 50),
+    spacers(5, 0),
+  ]
+  places: List<Place> = [
+    (492, 581),
+    (496, 598),
+    (499, 590),
+    (496, 598),
+    (489, 604),
+    (482, 581),
+    (499, 591),
+    (502, 580),
+  ]
+  bikes = places.map(hands => (rider_at("Marta Oyen", hands, 1), spare_54()))
+  expect_sheet("thin_shims", 0, bikes, truck)
+}
+
 test "there's nothing to take from a truck with only spacers" {
   truck = Truck { stems: [], spacers: [spacers(10, 2)], posts: [] }
   expect_sheet("empty_truck", 1, [(marta(), spare_54()), (marta(), spare_54())], truck)

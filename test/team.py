@@ -66,7 +66,8 @@ def check_bike(block, rider, frame, used):
         height = 0 if rows["Spacers"] == "none" else float(rows["Spacers"].split()[0])
         stack = [(int(count), size) for count, size in re.findall(r"(\d+) x (\S+)", rows["Spacers"])]
         assert sum(count * round(float(size) * 10) for count, size in stack) == round(height * 10), block
-        assert height <= min(frame["max_spacer_height"], frame["steerer_length"] + 3 - frame["headset_cover"] - 40), block
+        assert height <= frame["max_spacer_height"], block
+        assert frame["headset_cover"] + height + 40 <= frame.get("steerer_length", math.inf) + 3, block
         used.update({name: 1} | {size: count for count, size in stack})
         is_near &= is_within(hands_at(frame, float(length), float(angle), height), rider["hands"])
     if rows["Post size"] != "-":
@@ -176,3 +177,27 @@ for _ in range(60):
     decided += run_in_whole_mm(bikes, truck, seconds=2)
 
 assert all(decided[rule] >= 10 for rule in ["nearest", "limit", "match"]), decided
+
+
+def truck_like_example(sizes, count):
+    truck = json.loads((examples / "truck.json").read_text())
+    for part in truck["stems"] + truck["posts"]:
+        part.update(name=part["name"].replace(" ", "/"), count=count)
+    return dict(truck, spacers=[dict(thickness=size, count=number) for size, number in sizes])
+
+
+def bike_with_hands(x, y, tolerance):
+    return dict(base_rider, hands=dict(x=x, y=y, tolerance=tolerance)), base_frame
+
+
+# These have plenty of 10s, but only thin shims for most of the height that those leave over.
+for sizes, tolerance, places, matches in [
+    ([(10, 30), (2, 3), (0.5, 20), (0.3, 20), (0.2, 50), (5, 0)], 1,
+     [(492, 581), (496, 598), (499, 590), (496, 598), (489, 604), (482, 581), (499, 591), (502, 580)], 8),
+    ([(10, 30), (5, 4), (2, 1), (0.5, 20), (0.3, 20), (0.2, 50)], 1,
+     [(496, 600), (473, 622), (500, 586), (496, 600), (467, 609), (476, 599), (502, 580), (466, 611)], 8),
+    ([(10, 30), (3, 5), (0.5, 20), (0.3, 20), (0.2, 20), (5, 0)], 2,
+     [(481, 584), (464, 617), (476, 598), (480, 600), (480, 602), (489, 589), (483, 578), (477, 597)], 8),
+]:
+    bikes = [bike_with_hands(x, y, tolerance) for x, y in places]
+    assert run(bikes, truck_like_example(sizes, 8), seconds=2) == (matches, 8 - matches)
