@@ -1,7 +1,7 @@
 // Whether several bikes can all be served from one supply. It's used once for the stems and their
 // spacers, and once for the posts, which need no spacers.
 import ./handfuls { endless }
-import ./job { Count, Length, Spacers }
+import ./job { Count, Length, Mm, Spacers }
 
 // One way to serve a bike: the part at this position in the supply, on this height of spacers.
 pub data Way { part: Int, height: Length }
@@ -147,9 +147,13 @@ fn Search.can_serve(edit self, waiting: Bikes, from: Int, pile: [Spacers]) -> Bo
   false
 }
 
-// A shortage is often of one or two sizes, and among a few bikes. Leaving out the rest shows it
-// without trying all that they could take.
+// A shortage is often of the thin sizes' total height, or of one or two sizes, and among a few
+// bikes. Leaving out the rest of the problem shows it without trying all that they could take.
 fn Search.fails_when_easier(edit self, waiting: Bikes, from: Int, pile: [Spacers]) -> Bool {
+  if with_thinnest_merged(pile) is some(merged) and not @can_serve(waiting, from, merged) {
+    return true
+  }
+
   if @least_fussy_first.first_where(bike => includes(waiting, bike)) is some(bike)
       and not @can_serve(waiting - (1 << bike), from, pile) {
     return true
@@ -161,6 +165,15 @@ fn Search.fails_when_easier(edit self, waiting: Bikes, from: Int, pile: [Spacers
   if commonest.count == 0 or commonest.count == endless { return false }
   commonest.count = endless
   not @can_serve(waiting, from, more)
+}
+
+// Slices the two thinnest sizes into one that divides both. The slices can make any height that
+// those could, but in only one way.
+fn with_thinnest_merged(pile: [Spacers]) -> List<Spacers>? {
+  [.., thin, thinnest] = pile else return none
+  tenths = thin.thickness.units.gcd(thinnest.thickness.units)
+  count = Int(min(handfuls.total_tenths([thin, thinnest]) / tenths, endless))
+  pile[..pile.size - 2] + [Spacers { thickness: Mm.units(tenths), count }]
 }
 
 // Gives a piece to a bike, on some height of spacers, and leaves the others waiting.

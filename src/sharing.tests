@@ -86,3 +86,19 @@ test "a shortage of one size is found among plenty of the others" {
   expect can_meet(odd, Supply { parts: [8], spacers: pile + [spacers(3, 8)] })
   expect not can_meet(odd, Supply { parts: [8], spacers: pile + [spacers(3, 7)] })
 }
+
+// Each bike has 8 mm that no 10 can make, and the shims come to 64 mm.
+test "a shortage of the shims' total height is found among plenty of thick spacers" {
+  needs = List.filled_by(
+    8,
+    bike => List.filled_by(3, step => way(0, Mm.units(180 + 100 * (bike % 3) + step))),
+  )
+  thick = [spacers(10, 30), spacers(2, 3), spacers(0.5, 50), spacers(0.3, 60)]
+  expect can_meet(needs, Supply { parts: [8], spacers: thick + [spacers(0.2, 75)] })
+  expect not can_meet(needs, Supply { parts: [8], spacers: thick + [spacers(0.2, 74)] })
+}
+
+test "shims may be too many to count once they're merged" {
+  pile = [spacers(0.7, 1), spacers(0.4, Int.max_value() - 1), spacers(0.2, Int.max_value() - 1)]
+  expect not can_meet([[way(0, 0.9)], [way(0, 1.1)]], Supply { parts: [2], spacers: pile })
+}
