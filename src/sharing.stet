@@ -68,13 +68,21 @@ data Offer {
 }
 
 fn Search.new(needs: [Need], parts: [Count]) -> Search {
-  var offers = List.filled(parts.size, Set<(Int, Length)>())
-  for bike, need in needs {
-    for way in need { offers[way.part].add((bike, way.height)) }
+  bikes = List.filled_by(needs.size, bike => bike)
+
+  // If there's enough of a part for every bike, the order of serving them doesn't matter. So the
+  // row ends with a piece for each bike that stands for all such parts, the fussiest bike's first.
+  counts = parts + List<Count>.filled(needs.size, 1)
+  var offers = List.filled(counts.size, Set<(Int, Length)>())
+  for turn, bike in bikes.sorted_by(one => needs[one].size) {
+    for way in needs[bike] {
+      part = if parts[way.part] >= needs.size { parts.size + turn } else { way.part }
+      offers[part].add((bike, way.height))
+    }
   }
 
   var row = List<List<Offer>>(), latest = Map<(Int, Length), Int>()
-  for part, count in parts {
+  for part, count in counts {
     if offers[part].is_empty() { continue }
     for _ in 0..min(count, needs.size) {
       row.push(offers[part].map(((bike, height)) => {
@@ -85,9 +93,7 @@ fn Search.new(needs: [Need], parts: [Count]) -> Search {
 
   Search {
     everyone: (1 << needs.size) - 1,
-    least_fussy_first: List
-      .filled_by(needs.size, bike => bike)
-      .sorted_by(bike => -needs[bike].size),
+    least_fussy_first: bikes.sorted_by(bike => -needs[bike].size),
     earlier_twins: List.filled_by(needs.size, bike => {
       List.filled_by(bike, other => if needs[other] == needs[bike] { 1 << other } else { 0 }).sum()
     }),

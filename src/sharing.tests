@@ -55,6 +55,14 @@ fn plain_choice(needs: [Need], supply: Supply) -> (Int, Int)? {
   none
 }
 
+fn expect_as_plain_choice(needs: [Need], supply: Supply) {
+  expected = plain_choice(needs, supply)
+  expect can_meet(needs, supply) == (expected is not none)
+  expect choose(needs[0], needs[1..], supply)
+      .map(choice => (choice.way, choice.spacers.sum(size => size.count)))
+    == expected
+}
+
 // The draws come from a seed, since generated values lean toward supplies that are empty.
 test "it agrees with trying everything, bike by bike" (seed: u64) {
   var rng = random.new(seed)
@@ -71,11 +79,32 @@ test "it agrees with trying everything, bike by bike" (seed: u64) {
     })
 
     if rng.below(2) == 0 { needs.push(needs[rng.below(needs.size)]) }
-    expected = plain_choice(needs, supply)
-    expect can_meet(needs, supply) == (expected is not none)
-    expect choose(needs[0], needs[1..], supply)
-        .map(choice => (choice.way, choice.spacers.sum(size => size.count)))
-      == expected
+    expect_as_plain_choice(needs, supply)
+  }
+}
+
+// A rider's tolerance gives each part a run of heights.
+test "it agrees with trying everything, where some parts are plentiful" (seed: u64) {
+  var rng = random.new(seed)
+  for _ in 0..20 {
+    pile = [1, 2, 3, 5, 8].map(tenths => spacers(Mm.units(tenths), rng.below(3)))
+    supply = Supply {
+      parts: List.filled_by(3, _ => [1, 1, 2, 8][rng.below(4)]),
+      spacers: copy pile[..],
+    }
+
+    var needs = List.filled(1 + rng.below(4), Need())
+    for edit need in needs {
+      for _ in 0..=rng.below(2) {
+        (part, lowest) = (rng.below(3), rng.below(10))
+        need += List.filled_by(1 + rng.below(4), step => way(part, Mm.units(lowest + step)))
+      }
+
+      rng.shuffle(edit need)
+    }
+
+    if rng.below(2) == 0 { needs.push(needs[rng.below(needs.size)]) }
+    expect_as_plain_choice(needs, supply)
   }
 }
 
