@@ -56,16 +56,15 @@ type Search {
   everyone: Bikes,
   least_fussy_first: List<Int>,
   earlier_twins: List<Bikes>,  // for each bike, those before it with the same need
-  row: List<List<Offer>>,  // for each piece, whom it could serve
-  least: List<List<Int?>>,  // See least_heights.
+  row: List<Piece>,
+  least: List<List<Int?>>,                              // See least_heights.
   dead_ends: Map<(Bikes, List<Spacers>), Int> = Map(),  // the earliest piece that each failed from
 }
 
-data Offer {
-  bike: Int,
-  height: Length,
-  previous: Int?,  // the last piece before this one that makes the same offer
-}
+// Whom a piece could serve, each with the last piece before it that makes the same offer.
+type Piece = Map<Offer, Int?>
+
+data Offer { bike: Int, height: Length }
 
 fn Search.new(needs: [Need], parts: [Count]) -> Search {
   bikes = List.filled_by(needs.size, bike => bike)
@@ -73,21 +72,19 @@ fn Search.new(needs: [Need], parts: [Count]) -> Search {
   // If there's enough of a part for every bike, the order of serving them doesn't matter. So the
   // row ends with a piece for each bike that stands for all such parts, the fussiest bike's first.
   counts = parts + List<Count>.filled(needs.size, 1)
-  var offers = List.filled(counts.size, Set<(Int, Length)>())
+  var offers = List.filled(counts.size, Set<Offer>())
   for turn, bike in bikes.sorted_by(one => needs[one].size) {
     for way in needs[bike] {
       part = if parts[way.part] >= needs.size { parts.size + turn } else { way.part }
-      offers[part].add((bike, way.height))
+      offers[part].add(Offer { bike, height: way.height })
     }
   }
 
-  var row = List<List<Offer>>(), latest = Map<(Int, Length), Int>()
+  var row = List<Piece>(), latest = Map<Offer, Int>()
   for part, count in counts {
     if offers[part].is_empty() { continue }
     for _ in 0..min(count, needs.size) {
-      row.push(offers[part].map(((bike, height)) => {
-        Offer { bike, height, previous: latest.put((bike, height), row.size) }
-      }))
+      row.push(Map.of(offers[part].keys(), offer => (offer, latest.put(offer, row.size))))
     }
   }
 
@@ -104,13 +101,15 @@ fn Search.new(needs: [Need], parts: [Count]) -> Search {
 
 // For each place in the row and each set of bikes, returns the least that their spacers could add
 // up to, in tenths, with the pieces from there on. That's none if those pieces can't serve them.
-fn least_heights(row: [List<Offer>], bikes: Int) -> List<List<Int?>> {
+fn least_heights(row: [Piece], bikes: Int) -> List<List<Int?>> {
   var least = List.filled(row.size + 1, List<Int?>.filled(1 << bikes, none))
   least[row.size][0] = 0
   for piece, offers in reverse row {
     least[piece] = least[piece + 1]
     for bike in 0..bikes {
-      lowest = offers.filter(offer => offer.bike == bike).map(offer => offer.height.units).min()
+      lowest = offers
+          .filter_map((offer, _) => if offer.bike == bike { offer.height.units } else { none })
+          .min()
         else continue
       for others in 0..1 << bikes {
         if includes(others, bike) { continue }
@@ -139,7 +138,11 @@ fn Search.can_serve(edit self, waiting: Bikes, from: Int, pile: [Spacers]) -> Bo
   // If one fails too, that stops the handfuls as a success would.
   var is_hopeless: Bool? = none
   for move in @moves(waiting, from, untried, handfuls.total_tenths(pile)) {
-    stopped_at = handfuls.first(pile, move.height, Int.max_value(), left => {
+    useful =
+      pile.map(size => if @is_wasted(size, move) { Spacers { ..size, count: 0 } } else { size })
+    stopped_at = handfuls.first(useful, move.offer.height, Int.max_value(), unused => {
+      left =
+        List.filled_by(pile.size, at => if useful[at].count == 0 { pile[at] } else { unused[at] })
       if @can_serve(move.others, move.piece + 1, left) { return true }
       is_hopeless = is_hopeless else @fails_when_easier(waiting, from, pile)
       is_hopeless == true
@@ -151,6 +154,12 @@ fn Search.can_serve(edit self, waiting: Bikes, from: Int, pile: [Spacers]) -> Bo
 
   @dead_ends[state] = min(from, untried)
   false
+}
+
+// A spacer is wasted if the piece would serve the bike without it too. That's a move of its own.
+fn Search.is_wasted(self, size: Spacers, move: Move) -> Bool {
+  height = Length.of(move.offer.height - size.thickness) else return false
+  @row[move.piece].has(Offer { ..move.offer, height })
 }
 
 // A shortage is often of the thin sizes' total height, or of one or two sizes, and among a few
@@ -183,26 +192,24 @@ fn with_thinnest_merged(pile: [Spacers]) -> List<Spacers>? {
 }
 
 // Gives a piece to a bike, on some height of spacers, and leaves the others waiting.
-data Move { piece: Int, height: Length, others: Bikes, least_tenths: Int }
+data Move { piece: Int, offer: Offer, others: Bikes, least_tenths: Int }
 
 // Returns the moves that could serve all the bikes within `tenths` of spacers, thriftiest first.
 fn Search.moves(self, waiting: Bikes, from: Int, until: Int, tenths: i128) -> List<Move> {
   var moves = List<Move>()
   for piece in from..until {
     if not @could_do_with(waiting, piece, tenths) { break }
-    for offer in @row[piece] {
+    for offer, previous in @row[piece] {
       // Twins can swap setups, so they're only served in order.
       if not includes(waiting, offer.bike) or (waiting & @earlier_twins[offer.bike]) != 0 {
         continue
       }
 
       // An earlier piece that does the same leaves more of the row for the others.
-      if offer.previous is some(at) and at >= from { continue }
+      if previous is some(at) and at >= from { continue }
       others = waiting - (1 << offer.bike)
       least_tenths = offer.height.units + (@least[piece + 1][others] else continue)
-      if least_tenths <= tenths {
-        moves.push(Move { piece, height: offer.height, others, least_tenths })
-      }
+      if least_tenths <= tenths { moves.push(Move { piece, offer, others, least_tenths }) }
     }
   }
 

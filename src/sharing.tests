@@ -127,6 +127,11 @@ test "a shortage of the shims' total height is found among plenty of thick space
   expect not can_meet(needs, Supply { parts: [8], spacers: thick + [spacers(0.2, 74)] })
 }
 
+test "a spacer is only wasted if the same part does without it" {
+  supply = Supply { parts: [1, 1], spacers: [spacers(5, 1), spacers(2, 1)] }
+  expect can_meet([[way(0, 5), way(1, 7)], [way(0, 0)]], supply)
+}
+
 test "shims may be too many to count once they're merged" {
   pile = [spacers(0.7, 1), spacers(0.4, Int.max_value() - 1), spacers(0.2, Int.max_value() - 1)]
   expect not can_meet([[way(0, 0.9)], [way(0, 1.1)]], Supply { parts: [2], spacers: pile })
