@@ -1,32 +1,11 @@
 #!/usr/bin/env python3
-"""Runs the built program on drawn teams of eight, and checks each sheet from its words alone."""
-import cmath
-import json
+"""Checks the sheets and the time of drawn teams of eight, with and without --whole-mm."""
 import math
-import os
 import random
 import re
-import resource
-import subprocess
 from collections import Counter
-from pathlib import Path
 
-examples = Path(__file__).resolve().parent.parent / "examples"
-base_rider, base_frame = (json.loads((examples / name).read_text()) for name in ["rider.json", "frame.json"])
-
-
-def hands_at(frame, length, angle, height):
-    upright = 1j * (frame["headset_cover"] + height + 20) + cmath.rect(length, math.radians(angle))
-    return complex(frame["reach"], frame["stack"]) + upright * cmath.rect(1, math.radians(90 - frame["head_angle"]))
-
-
-def saddle_at(rider, frame, setback, showing, slide):
-    upright = complex(-setback, frame["seat_tube"] + showing)
-    return upright * cmath.rect(1, math.radians(90 - frame["seat_angle"])) + complex(slide, rider["saddle_above_rails"])
-
-
-def is_within(point, target):
-    return abs(point - complex(target["x"], target["y"])) <= target["tolerance"] + 1e-8
+from sheet_check import base_frame, base_rider, checked_sheet, hands_at, is_within, rows_of, run, saddle_at, setting_in
 
 
 def truck_of(lengths, angles, sizes, post_lengths, setbacks, count):
@@ -45,73 +24,6 @@ def drawn_bike(rng, tolerance):
     rider = dict(base_rider, hands=dict(x=round(hands.real, 1), y=round(hands.imag, 1), tolerance=tolerance),
                  saddle=dict(base_rider["saddle"], x=-rng.randint(200, 226)))
     return rider, frame
-
-
-def rows_of(block):
-    return dict(re.findall(r"^(.+?)  +(.+)$", block, re.M))
-
-
-def setting_in(rows):
-    rails = rows["Saddle on rails"].split()
-    slide = 0 if rails == ["centred"] else float(rails[0]) * dict(forward=1, back=-1)[rails[1]]
-    return float(rows["Post depth"].split()[0]), slide
-
-
-def check_bike(block, rider, frame, used):
-    """Adds a bike's parts to `used`, and returns whether it's a match."""
-    rows = rows_of(block)
-    is_near = rows["Spacers"] != "-" and rows["Post size"] != "-"
-    if rows["Spacers"] != "-":
-        name, length, angle = re.fullmatch(r"(\S+) \((\S+) .* (\S+)°\)", rows["Stem"]).groups()
-        height = 0 if rows["Spacers"] == "none" else float(rows["Spacers"].split()[0])
-        stack = [(int(count), size) for count, size in re.findall(r"(\d+) x (\S+)", rows["Spacers"])]
-        assert sum(count * round(float(size) * 10) for count, size in stack) == round(height * 10), block
-        assert height <= frame["max_spacer_height"], block
-        assert frame["headset_cover"] + height + 40 <= frame.get("steerer_length", math.inf) + 3, block
-        used.update({name: 1} | {size: count for count, size in stack})
-        is_near &= is_within(hands_at(frame, float(length), float(angle), height), rider["hands"])
-    if rows["Post size"] != "-":
-        depth, slide = setting_in(rows)
-        assert frame["min_insertion"] <= depth <= frame["max_insertion"], block
-        assert abs(slide) <= rider["rail_travel"], block
-        used[rows["Seat post"]] += 1
-        _, _, length, setback, _ = rows["Post size"].replace(",", "").split()
-        showing = float(rows["Post depth"].split()[2])
-        assert round(depth + showing, 1) == float(length), block
-        saddle = saddle_at(rider, frame, float(setback), showing, slide)
-        miss = abs(saddle - complex(rider["saddle"]["x"], rider["saddle"]["y"]))
-        assert -1e-8 <= float(rows["Saddle misses by"].split()[0]) - miss <= 0.1 + 1e-8, block
-        is_near &= is_within(saddle, rider["saddle"])
-    assert rows["Verdict"] == ("MATCH" if is_near else "no match"), block
-    return is_near
-
-
-def checked_sheet(bikes, truck, seconds, *options):
-    files = [part for bike in bikes for part in bike] + [truck]
-    for at, contents in enumerate(files):
-        Path(f"{at}.json").write_text(json.dumps(contents))
-
-    # The limit is on processor time, so that a busy machine doesn't fail it.
-    done = subprocess.run([os.environ["PROGRAM"], "--team", *options, *(f"{at}.json" for at in range(len(files)))],
-                          capture_output=True, encoding="utf-8",
-                          preexec_fn=lambda: resource.setrlimit(resource.RLIMIT_CPU, (seconds, seconds)))
-    assert done.returncode in (0, 1), done
-    *blocks, to_take, tally = done.stdout.split("\n\n")
-    used = Counter()
-    matches = sum(check_bike(block, *bike, used) for block, bike in zip(blocks, bikes, strict=True))
-    assert tally == f"Matches: {matches} of 8.\n" and done.returncode == (matches < 8), done
-
-    listed = re.findall(r"^(\d+) x \w+ ([^ ,\n]+)", to_take, re.M)
-    assert sorted(used.items()) == sorted((name, int(count)) for count, name in listed), done
-    in_stock = {part["name"]: part["count"] for part in truck["stems"] + truck["posts"]}
-    in_stock |= {f"{size['thickness']:.1f}": size["count"] for size in truck["spacers"]}
-    assert all(count <= in_stock[name] for name, count in used.items()), done
-    return done.stdout
-
-
-def run(bikes, truck, seconds):
-    sheet = checked_sheet(bikes, truck, seconds)
-    return sheet.count("MATCH"), sheet.count("With the truck to itself")
 
 
 def check_rounding(exact, rounded, rider, frame):
@@ -177,44 +89,3 @@ for _ in range(60):
     decided += run_in_whole_mm(bikes, truck, seconds=2)
 
 assert all(decided[rule] >= 10 for rule in ["nearest", "limit", "match"]), decided
-
-
-def truck_like_example(sizes, count):
-    truck = json.loads((examples / "truck.json").read_text())
-    for part in truck["stems"] + truck["posts"]:
-        part.update(name=part["name"].replace(" ", "/"), count=count)
-    return dict(truck, spacers=[dict(thickness=size, count=number) for size, number in sizes])
-
-
-def bike_with_hands(x, y, tolerance):
-    return dict(base_rider, hands=dict(x=x, y=y, tolerance=tolerance)), base_frame
-
-
-# These have plenty of 10s, but only thin shims for most of the height that those leave over.
-for sizes, tolerance, places in [
-    ([(10, 30), (2, 3), (0.5, 20), (0.3, 20), (0.2, 50), (5, 0)], 1,
-     [(492, 581), (496, 598), (499, 590), (496, 598), (489, 604), (482, 581), (499, 591), (502, 580)]),
-    ([(10, 30), (5, 4), (2, 1), (0.5, 20), (0.3, 20), (0.2, 50)], 1,
-     [(496, 600), (473, 622), (500, 586), (496, 600), (467, 609), (476, 599), (502, 580), (466, 611)]),
-    ([(10, 30), (3, 5), (0.5, 20), (0.3, 20), (0.2, 20), (5, 0)], 2,
-     [(481, 584), (464, 617), (476, 598), (480, 600), (480, 602), (489, 589), (483, 578), (477, 597)]),
-]:
-    bikes = [bike_with_hands(x, y, tolerance) for x, y in places]
-    assert run(bikes, truck_like_example(sizes, 8), seconds=2) == (8, 0)
-
-# These are drawn as the first review describes. Half have the three shims that can make a height in
-# the most ways, and some have too few stems for every bike to take its pick.
-lost = 0
-for _ in range(400):
-    shims = rng.choice([[0.5, 0.3, 0.2], rng.sample([tenths / 10 for tenths in range(2, 11)], 3)])
-    sizes = [(10, rng.choice([20, 30])), (5, rng.randint(0, 4)), (rng.choice([2, 2.5, 3]), rng.randint(0, 6))]
-    truck = truck_like_example(sizes + [(shim, rng.choice([20, rng.randint(20, 50)])) for shim in shims], 8)
-    for stem in truck["stems"]:
-        stem["count"] = rng.choice([2, 4, 8, 8, 8, 8])
-    tolerance = rng.choice([1, 2, 3])
-    places = [hands_at(base_frame, stem["length"], stem["angle"], rng.uniform(0, 40))
-              for stem in rng.choices(truck["stems"], k=8)]
-    bikes = [bike_with_hands(round(hands.real), round(hands.imag), tolerance) for hands in places]
-    lost += run(bikes, truck, seconds=2)[1] > 0
-
-assert 20 <= lost <= 380, lost
