@@ -73,9 +73,11 @@ Matches: 2 of 2.
 | 1 | Some bike isn't. |
 | 2 | An argument or a file is wrong, Python couldn't start, or the sheet couldn't be written. |
 
-Eight bikes usually take under a tenth of a second, and a second or two at worst in the teams that
-were tried, from 40 kinds of stem, 6 sizes of spacer and 12 kinds of post. The search never gives up
-on a match, so a contrived shortage of spacers could take longer.
+Eight bikes usually take under a tenth of a second, from 40 kinds of stem, 6 sizes of spacer and 12
+kinds of post. With that many sizes, thin shims included, no team that was tried took over a second or
+two. The search never gives up on a match, so **one kind of truck can still be slow:** it has some 15
+to 20 sizes of spacer, a few of each and none to spare, for riders whose hands have to be within about
+0.3. About one in a thousand teams drawn with such trucks took over two seconds, and the slowest 26.
 
 ## The saddle in whole millimetres
 
@@ -186,4 +188,5 @@ the truck has.
   matched bikes, and that each takes the setup and the fewest spacers that step 2 gives it. Small drawn
   teams are compared with a model that tries everything, and so is the search by itself.
 - A team's sheet and its time. Drawn teams of eight go through the built program, each within two
-  seconds, and their sheets are read back, measured again and counted against the truck.
+  seconds, and their sheets are read back, measured again and counted against the truck. Many
+  have thin shims and few middling spacers.
