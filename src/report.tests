@@ -583,3 +583,8 @@ test "in whole millimetres, the parts are the same and the miss is the printed s
     }
   }
 }
+
+test "the report says that the steerer wasn't checked, and how much the example needs" {
+  expect report_on(samples.example())
+    .ends_with("by 1.6.\nThe steerer wasn't checked. The new setup needs at least 75.0 of it.\n")
+}

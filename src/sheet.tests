@@ -53,3 +53,13 @@ test "no name can add a line to the sheet" {
   job.truck.posts[1].name = "Setback\nMatches"
   expect sheet_for(job, 1).lines().size == lines
 }
+
+test "a bike's last line says that its steerer wasn't checked" {
+  sheet = sheet_for(samples.example(), 2)
+  expect sheet.contains(
+    "MATCH\nThe steerer wasn't checked. This setup needs at least 75.0 of it.\n\n2. "
+  )
+  expect sheet.contains(
+    "would be a match.\nThe steerer wasn't checked. This setup needs at least 52.5 of it.\n\nTake "
+  )
+}
