@@ -588,3 +588,36 @@ test "the report says that the steerer wasn't checked, and how much the example 
   expect report_on(samples.example())
     .ends_with("by 1.6.\nThe steerer wasn't checked. The new setup needs at least 75.0 of it.\n")
 }
+
+// The smallest clamps and covers come to less than the gap under the top cap.
+test "a new stem is shown only with its steerer checked, or with the least that would hold it" (
+  variation: Variation,
+  fork: Fork,
+) {
+  var job = variation.job_with(fork)
+  if each(false, true) { job.frame.steerer_length = none }
+  if each(false, true) {
+    job.frame.headset_cover = Mm.units(fork.hair)
+    for edit stem in job.truck.stems { stem.clamp_height = Mm.units(20 + fork.steerer) }
+  }
+
+  broken = Setup { cockpit: none, seat: Seat { ..samples.seat(), insertion: 0 } }
+  OldCalculator.calculate.answer_next(
+    each(
+      :ok(Answer { setup: Setup { cockpit: none, seat: none }, believed_hands_miss: none }),
+      :ok(Answer { setup: broken, believed_hands_miss: none }),
+      :timed_out,
+    )
+  )
+
+  report = report_on(job)
+  if job.frame.steerer_length is not none or row(report, "Spacers")[1] == "-" {
+    expect not report.contains("wasn't checked")
+    return
+  }
+
+  needed = samples.shortest_steerer(job, read_cockpit(report, 1, job.truck))
+  expect report.ends_with(
+    "\nThe steerer wasn't checked. The new setup needs at least {needed} of it.\n"
+  )
+}

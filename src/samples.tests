@@ -5,6 +5,7 @@ import ./job {
   Count, Degrees, Frame, Job, Mm, Post, Rider, Spacers, Stem, StemAngle, Target, Thickness, Truck,
   TubeAngle,
 }
+import ./rules
 import ./setup { Cockpit, Seat, Setup }
 
 pub const rider_json: [u8] = embed "../examples/rider.json"
@@ -55,6 +56,16 @@ pub fn tall_stem_job() -> Job {
   job.frame.steerer_length = 85
   job.truck.stems = [Stem { ..stem("Track 120"), name: "Tall 120", clamp_height: 60 }]
   job
+}
+
+// Tries each length of steerer on a frame, until the rules allow this cockpit.
+pub fn shortest_steerer(take job: Job, cockpit: Cockpit) -> Mm {
+  for tenths in 0..=2000 {
+    job.frame.steerer_length = Mm.units(tenths)
+    if rules.fault_in(job, Setup { cockpit, seat: none }) is none { return Mm.units(tenths) }
+  }
+
+  panic("200 mm holds any sample's cockpit")
 }
 
 // Generated jobs vary the example by these, so that their parts come near the targets.

@@ -1,6 +1,7 @@
-import ./job { Frame, Job, Stem, Target, Truck }
+import random
+import ./job { Frame, Job, Mm, Post, Stem, Target, Truck }
 import ./samples { spacers }
-import ./team { Bike }
+import ./team { Bike, Bikes }
 
 fn sheet_for(job: Job, bikes: Int) -> Text {
   render(Plan.of(List.filled(bikes, Bike { rider: job.rider, frame: job.frame }), job.truck))
@@ -62,4 +63,44 @@ test "a bike's last line says that its steerer wasn't checked" {
   expect sheet.contains(
     "would be a match.\nThe steerer wasn't checked. This setup needs at least 52.5 of it.\n\nTake "
   )
+}
+
+// Parts are so few that they often run out, and some frames can't take some or any of them.
+fn drawn_team(seed: u64) -> (Bikes, Truck) {
+  var rng = random.new(seed)
+  bikes = List.filled_by(1 + rng.below(5), _ => {
+    var job = samples.example()
+    job.rider.hands.tolerance = Mm.units([5, 30, 200][rng.below(3)])
+    if rng.below(2) == 0 { job.frame.steerer_length = Mm(30 + rng.below(40)) }
+    job.frame.post_diameter = Mm.units([272, 272, 309, 316][rng.below(4)])
+    if rng.below(8) == 0 { job.frame.max_insertion = 99 }
+    Bike { rider: job.rider, frame: job.frame }
+  })
+
+  var truck = samples.example().truck
+  for edit stem in truck.stems {
+    stem.count = if rng.below(4) == 0 { 1 } else { 0 }
+    stem.clamp_height = Mm(30 + 10 * rng.below(3))
+  }
+
+  for edit post in truck.posts { post.count = rng.below(2) }
+  (bikes, truck)
+}
+
+test "a bike's stem is shown only with its steerer checked, or with the least that would hold it" (
+  seed: u64,
+) {
+  (bikes, truck) = drawn_team(seed)
+  plan = Plan.of(bikes, truck)
+  blocks = render(plan).split_text("\n\n").map(block => Text(block))
+  for at, outcome in plan.outcomes {
+    if bikes[at].frame.steerer_length is none and outcome.setup.cockpit is some(cockpit) {
+      needed = samples.shortest_steerer(outcome.job, cockpit)
+      expect blocks[at].ends_with(
+        "\nThe steerer wasn't checked. This setup needs at least {needed} of it."
+      )
+    } else {
+      expect not blocks[at].contains("steerer")
+    }
+  }
 }
