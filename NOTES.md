@@ -27,6 +27,7 @@
 10. Each bike on a team's sheet is held to rules 1 to 5.
 11. The saddle's miss that I read is that of the depth and the slide that are printed above it.
 12. I'm told to fit the same stem, spacers and post with `--whole-mm` as without it.
+13. I'm never shown a new setup's stem unless the steerer was checked, or I'm told how much it needs.
 
 ## Other rules
 - The old calculator to compare with is legacy/bike_fit.py, which was written from the spec's words.

@@ -31,6 +31,7 @@ Verdict            no match                    MATCH
 
 The versions differ in: stem.
 The old calculator, with upright spacers, expects its hands to miss by 1.6.
+The steerer wasn't checked. The new setup needs at least 75.0 of it.
 ```
 
 | Exit code | Meaning |
@@ -53,7 +54,7 @@ repeated. The old calculator isn't run.
 3. The other bikes come last, in order, and each takes the nearest setup from what's left.
 
 The sheet has the rows above for each bike, and says if one would be a match with the truck to
-itself. It ends with what to take, and the tally. test/sheets has some whole ones.
+itself, and then if its steerer wasn't checked. It ends with what to take, and the tally. test/sheets has some whole ones.
 
 ```text
 Take from the truck:
@@ -112,7 +113,9 @@ to two. Every field is required but `can_flip` and `steerer_length`.
   between `min_insertion` and `max_insertion` deep. `steerer_length` is how much steerer stands out
   of the top of the head tube, measured along it. The cover, the spacers and the stem's clamp together
   may be at most 3.0 more than that, which is the usual gap under the top cap. **If it's left out, the
-  mechanic has to check the steerer by eye,** since a MATCH may then stand higher than the fork can hold.
+  mechanic has to measure the steerer,** since a MATCH may then stand higher than the fork can hold.
+  Wherever the new version then shows a stem, match or not, the last line says how much it needs: the
+  cover, the spacers and the clamp, less 3.0, and never below 0.0.
 - **Truck.** Each of its `stems`, `spacers` and `posts` has a `count` in stock. A stem's `angle` is
   from square to the steerer, negative for down, and `clamp_height` is how much steerer it covers.
   It's tried upside down only if it says `can_flip`. A post's `length` runs from its foot to the
@@ -127,6 +130,7 @@ For one bike:
 - The new version uses only a stem, spacers and a post that are in stock.
 - It keeps within the frame's spacer limit, the frame's and the post's insertion limits, and the saddle's
   rails. Where the frame gives its steerer's length, the stem's top is at most 3.0 above the steerer's.
+- Where it doesn't, the length that's worked out for a setup is the shortest steerer that would hold it.
 - Its spacers add up exactly to its stated height.
 - If any setup that obeys those rules is a match, the new version finds a match. That covers every stem,
   either way up if it can flip, every handful of spacers, and every post, depth and slide in steps of 0.1 mm.
@@ -180,6 +184,8 @@ the truck has.
 - That the miss which the old calculator expects is rounded as the measured ones are.
 - Whether a missing stem reads `none fits` or `none in stock`, and which reason is given for an old
   setup that's withheld.
+- That the report, and each bike of a sheet, ends with the steerer that it needs whenever it shows a new
+  stem on one that wasn't checked.
 - That the new setup is still shown when the old calculator fails or crashes.
 - The ties that NOTES.md settles, and that a height is made from the fewest spacers.
 - Reading and refusing the files, the report's layout, exit codes 2 and 3, and that the program exits

@@ -6,6 +6,7 @@ import ./old_calculator { Answer, OldCalculator }
 import ./samples { frame_json, rider_json, spacers, truck_json }
 
 const example_report: [u8] = embed "../examples/report.txt"
+const steerer_warning = "The steerer wasn't checked. The new setup needs at least 75.0 of it.\n"
 
 fn example_files() -> FakeDisk {
   var disk = FakeDisk.new()
@@ -35,13 +36,13 @@ test "a match with nothing to compare it with exits with 3" {
   Env.arguments = ["rider", "frame", "truck"]
   OldCalculator.calculate.answer_next(:timed_out)
   expect main() == 3 and Stdout.out.contains("MATCH")
-  expect Stdout.out.ends_with("The old calculator failed: it took over a minute\n")
+  expect Stdout.out.ends_with("The old calculator failed: it took over a minute\n{steerer_warning}")
 }
 
-test "a steerer that's just long enough changes nothing" {
+test "a steerer that's just long enough only takes away the warning" {
   Env.arguments = ["rider", "frame", "truck"]
   Fs.files["frame"] = samples.frame_json_with_steerer("75")
-  expect main() == 0 and Stdout.out == example_report
+  expect main() == 0 and Stdout.out == example_report.strip_suffix(steerer_warning)
 }
 
 // Without the top 2.5 mm of spacers, the hands miss by 3.1.

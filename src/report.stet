@@ -29,7 +29,15 @@ pub fn render(comparison: Comparison) -> Text {
   before = if old_outcome is :answered(answer) { column(job, answer.setup) } else { Column {} }
   titles: List<Text> = ["", "Old calculator", "New geometry"]
   grid = unicode.format_table([titles] + rows([before, column(job, new_setup)]), [])
-  "{heading(job)}\n{grid}\n{remarks(comparison)}"
+  "{heading(job)}\n{grid}\n{remarks(comparison)}" + steerer_warning(job, new_setup, "The new setup")
+}
+
+// Returns a line, or nothing if there's no stem or the rules have checked the steerer.
+pub fn steerer_warning(job: Job, setup: Setup, subject: Str) -> Text {
+  if job.frame.steerer_length is not none { return "" }
+  cockpit = setup.cockpit else return ""
+  needed = rules.steerer_needed(job.frame, cockpit)
+  "The steerer wasn't checked. {subject} needs at least {needed} of it.\n"
 }
 
 pub fn rows(columns: [Column]) -> List<List<Text>> {

@@ -5,6 +5,9 @@ import ./samples { Few, Fitting, Fork, Variation, spacers }
 
 fn report_on(job: Job) -> Text { render(Comparison.of(job)) }
 
+// The example's frame gives no steerer length, so a line about that follows the remarks.
+fn above_warning(report: Str) -> Str { report.cut_text("The steerer wasn't checked. ").0 }
+
 // Returns the old and the new version's cells in one row of a report.
 fn row(report: Str, label: Str) -> List<Text> {
   line = report.lines().first_where(each_line => each_line.starts_with(label)) else panic("no row")
@@ -25,7 +28,7 @@ test "the old calculator's belief doesn't make its setup a match" {
   expect row(report, "Hands miss by") == ["10.5 (10.4 back, 0.7 low)", "0.8 (0.4 back, 0.6 low)"]
   expect row(report, "Verdict") == ["no match", "MATCH"]
   expect report.contains("The versions differ in: stem.\n")
-  expect report.ends_with("expects its hands to miss by 1.6.\n")
+  expect above_warning(report).ends_with("expects its hands to miss by 1.6.\n")
 }
 
 // With no spacers the two geometries agree, and these hands are 3.02 mm out.
@@ -35,7 +38,7 @@ test "a miss that the old calculator expects outside the tolerance doesn't look 
   job.rider.hands = Target { x: 490.6, y: 562.7, tolerance: 3 }
   report = report_on(job)
   expect row(report, "Hands miss by")[0] == "3.1 (3.0 back)"
-  expect report.ends_with("expects its hands to miss by 3.1.\n")
+  expect above_warning(report).ends_with("expects its hands to miss by 3.1.\n")
 }
 
 test "a flipped stem is shown with the angle that it has on the bike" {
@@ -51,7 +54,7 @@ test "a flipped stem is shown with the angle that it has on the bike" {
 // Returns the line that compares the versions, if the old calculator proposes `setup`.
 fn summary_against(job: Job, setup: Setup) -> Text {
   OldCalculator.calculate.answer_next(:ok(Answer { setup, believed_hands_miss: none }))
-  report_on(job).lines().last() else panic("a report isn't empty")
+  above_warning(report_on(job)).lines().last() else panic("a report isn't empty")
 }
 
 test "the summary names each thing that differs, and nothing else" {
@@ -240,7 +243,7 @@ test "nothing of a withheld setup is shown" {
   OldCalculator.calculate.answer_next(:ok(Answer { setup, believed_hands_miss: 0.0 }))
   report = report_on(samples.example())
   expect not report.contains("Alloy 120") and row(report, "Verdict") == ["-", "MATCH"]
-  expect report.ends_with("setup isn't shown, because its stem isn't in stock.\n")
+  expect above_warning(report).ends_with("setup isn't shown, because its stem isn't in stock.\n")
 }
 
 test "neither a name nor an error can add a line to the report" {
@@ -277,7 +280,7 @@ test "the printed spacers add up, and the printed misses give the verdict" (vari
 fn expect_belief_as_measured(job: Job) {
   report = report_on(job)
   measured = length_in(row(report, "Hands miss by")[0])
-  expect report.ends_with("expects its hands to miss by {measured}.\n")
+  expect above_warning(report).ends_with("expects its hands to miss by {measured}.\n")
 }
 
 test "with no spacers, the old calculator expects the miss that's measured" (variation: Variation) {
@@ -534,13 +537,13 @@ test "in whole millimetres, the versions differ only if their printed settings d
   (insertion, slide, summary) = each(cases)
   setup = Setup { cockpit: samples.cockpit(), seat: Seat { ..samples.seat(), insertion, slide } }
   OldCalculator.calculate.answer_next(:ok(Answer { setup, believed_hands_miss: none }))
-  expect report_in_whole_mm(samples.example()).ends_with(summary)
+  expect above_warning(report_in_whole_mm(samples.example())).ends_with(summary)
 }
 
 test "rounding doesn't excuse an old setup that breaks a rule" {
   setup = Setup { cockpit: none, seat: Seat { ..samples.seat(), insertion: 99.9 } }
   OldCalculator.calculate.answer_next(:ok(Answer { setup, believed_hands_miss: none }))
-  expect report_in_whole_mm(samples.example())
+  expect above_warning(report_in_whole_mm(samples.example()))
     .ends_with("because too little of its seat post is in the frame.\n")
 }
 

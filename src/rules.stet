@@ -1,5 +1,5 @@
 // What a setup has to obey before a mechanic may see it, whichever version proposed it.
-import ./job { Frame, Job, Length, Spacers, Stem, Thickness }
+import ./job { Frame, Job, Length, Mm, Spacers, Stem, Thickness }
 import ./setup { Cockpit, Seat, Setup }
 
 pub spec fn number_of(spacers: [Spacers], thickness: Thickness) -> Int {
@@ -94,6 +94,15 @@ const top_cap_gap: Length = 3
 pub fn steerer_holds(frame: Frame, stem: Stem, spacer_height: Length) -> Bool {
   steerer = frame.steerer_length else return true
   frame.headset_cover + spacer_height + stem.clamp_height - steerer <= top_cap_gap
+}
+
+pub fn steerer_needed(frame: Frame, cockpit: Cockpit) -> Mm {
+  claim result >= 0
+  claim every length: Length {
+    is_on_steerer(Frame { ..frame, steerer_length: length }, cockpit) == (length >= result)
+  }
+
+  max(frame.headset_cover + cockpit.spacer_height + cockpit.stem.clamp_height - top_cap_gap, 0)
 }
 
 // A count has no upper limit, so the sum may not fit an Int.

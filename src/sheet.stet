@@ -14,6 +14,7 @@ pub fn render(plan: Plan) -> Text {
       sheet.add("With the truck to itself, this bike would be a match.\n")
     }
 
+    sheet.add(report.steerer_warning(outcome.job, outcome.setup, "This setup"))
     sheet.add("\n")
   }
 

@@ -39,6 +39,7 @@ Saddle on rails    5.8 back
 Hands miss by      2.1 (2.1 forward, 0.2 high)
 Saddle misses by   0.1
 Verdict            MATCH
+The steerer wasn't checked. This setup needs at least 57.0 of it.
 
 4. Rider4 on Spare 4
 Lengths are in mm. The tolerance is 3.0 at the hands and 2.0 at the saddle.
@@ -81,6 +82,7 @@ Saddle on rails    2.4 forward
 Hands miss by      1.3 (0.3 back, 1.2 high)
 Saddle misses by   0.1
 Verdict            MATCH
+The steerer wasn't checked. This setup needs at least 55.0 of it.
 
 7. Rider7 on Spare 7
 Lengths are in mm. The tolerance is 3.0 at the hands and 2.0 at the saddle.
@@ -96,6 +98,7 @@ Hands miss by      3.8 (3.6 forward, 1.1 high)
 Saddle misses by   0.1
 Verdict            no match
 With the truck to itself, this bike would be a match.
+The steerer wasn't checked. This setup needs at least 52.0 of it.
 
 8. Rider8 on Spare 8
 Lengths are in mm. The tolerance is 3.0 at the hands and 2.0 at the saddle.

@@ -11,6 +11,7 @@ Saddle on rails    9.0 back
 Hands miss by      0.1
 Saddle misses by   0.1
 Verdict            MATCH
+The steerer wasn't checked. This setup needs at least 60.0 of it.
 
 2. Ines Baro on Spare 56
 Lengths are in mm. The tolerance is 0.5 at the hands and 2.0 at the saddle.
@@ -25,6 +26,7 @@ Saddle on rails    5.0 back
 Hands miss by      0.1
 Saddle misses by   0.1
 Verdict            MATCH
+The steerer wasn't checked. This setup needs at least 55.0 of it.
 
 Take from the truck:
 2 x stem Track 120 (120.0 at -17°), 40.0 high, one way up

@@ -11,6 +11,7 @@ Saddle on rails    9.0 back
 Hands miss by      0.8 (0.4 back, 0.6 low)
 Saddle misses by   0.1
 Verdict            MATCH
+The steerer wasn't checked. This setup needs at least 75.0 of it.
 
 Take from the truck:
 1 x stem Track 120 (120.0 at -17°), 40.0 high, one way up

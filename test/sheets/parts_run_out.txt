@@ -11,6 +11,7 @@ Saddle on rails    9.0 back
 Hands miss by      0.8 (0.4 back, 0.6 low)
 Saddle misses by   0.1
 Verdict            MATCH
+The steerer wasn't checked. This setup needs at least 75.0 of it.
 
 2. Ines Baro on Spare 56
 Lengths are in mm. The tolerance is 3.0 at the hands and 2.0 at the saddle.
@@ -26,6 +27,7 @@ Hands miss by      9.6 (9.3 forward, 2.4 high)
 Saddle misses by   0.1
 Verdict            no match
 With the truck to itself, this bike would be a match.
+The steerer wasn't checked. This setup needs at least 47.5 of it.
 
 3. Lena Voss on Spare 54
 Lengths are in mm. The tolerance is 3.0 at the hands and 2.0 at the saddle.
@@ -41,6 +43,7 @@ Hands miss by      0.1
 Saddle misses by   -
 Verdict            no match
 With the truck to itself, this bike would be a match.
+The steerer wasn't checked. This setup needs at least 45.0 of it.
 
 Take from the truck:
 1 x stem Track 110 (110.0 at -17°), 40.0 high, one way up

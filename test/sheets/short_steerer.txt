@@ -25,6 +25,7 @@ Saddle on rails    9.8 back
 Hands miss by      0.1
 Saddle misses by   0.1
 Verdict            MATCH
+The steerer wasn't checked. This setup needs at least 55.0 of it.
 
 3. Lena Voss on Spare 54
 Lengths are in mm. The tolerance is 3.0 at the hands and 2.0 at the saddle.
@@ -39,6 +40,7 @@ Saddle on rails    9.0 back
 Hands miss by      0.1
 Saddle misses by   0.1
 Verdict            MATCH
+The steerer wasn't checked. This setup needs at least 50.0 of it.
 
 Take from the truck:
 1 x stem Alloy 100 (100.0 at -6°), 40.0 high, either way up

@@ -11,6 +11,7 @@ Saddle on rails    9.0 back
 Hands miss by      1.0 (0.4 back, 0.8 high)
 Saddle misses by   0.1
 Verdict            MATCH
+The steerer wasn't checked. This setup needs at least 65.0 of it.
 
 2. Marta Oyen on Spare 54
 Lengths are in mm. The tolerance is 1.0 at the hands and 2.0 at the saddle.
@@ -25,6 +26,7 @@ Saddle on rails    9.0 back
 Hands miss by      0.5 (0.4 forward, 0.1 high)
 Saddle misses by   0.1
 Verdict            MATCH
+The steerer wasn't checked. This setup needs at least 82.0 of it.
 
 3. Marta Oyen on Spare 54
 Lengths are in mm. The tolerance is 1.0 at the hands and 2.0 at the saddle.
@@ -39,6 +41,7 @@ Saddle on rails    9.0 back
 Hands miss by      0.1
 Saddle misses by   0.1
 Verdict            MATCH
+The steerer wasn't checked. This setup needs at least 73.5 of it.
 
 4. Marta Oyen on Spare 54
 Lengths are in mm. The tolerance is 1.0 at the hands and 2.0 at the saddle.
@@ -53,6 +56,7 @@ Saddle on rails    9.0 back
 Hands miss by      0.5 (0.4 forward, 0.1 high)
 Saddle misses by   0.1
 Verdict            MATCH
+The steerer wasn't checked. This setup needs at least 82.0 of it.
 
 5. Marta Oyen on Spare 54
 Lengths are in mm. The tolerance is 1.0 at the hands and 2.0 at the saddle.
@@ -67,6 +71,7 @@ Saddle on rails    9.0 back
 Hands miss by      0.8 (0.2 forward, 0.7 high)
 Saddle misses by   0.1
 Verdict            MATCH
+The steerer wasn't checked. This setup needs at least 65.0 of it.
 
 6. Marta Oyen on Spare 54
 Lengths are in mm. The tolerance is 1.0 at the hands and 2.0 at the saddle.
@@ -81,6 +86,7 @@ Saddle on rails    9.0 back
 Hands miss by      0.9 (0.4 back, 0.7 high)
 Saddle misses by   0.1
 Verdict            MATCH
+The steerer wasn't checked. This setup needs at least 65.0 of it.
 
 7. Marta Oyen on Spare 54
 Lengths are in mm. The tolerance is 1.0 at the hands and 2.0 at the saddle.
@@ -95,6 +101,7 @@ Saddle on rails    9.0 back
 Hands miss by      0.7 (0.4 back, 0.5 high)
 Saddle misses by   0.1
 Verdict            MATCH
+The steerer wasn't checked. This setup needs at least 75.0 of it.
 
 8. Marta Oyen on Spare 54
 Lengths are in mm. The tolerance is 1.0 at the hands and 2.0 at the saddle.
@@ -109,6 +116,7 @@ Saddle on rails    9.0 back
 Hands miss by      0.2 (0.2 forward)
 Saddle misses by   0.1
 Verdict            MATCH
+The steerer wasn't checked. This setup needs at least 63.0 of it.
 
 Take from the truck:
 1 x stem Alloy 120 (120.0 at -6°), 40.0 high, either way up

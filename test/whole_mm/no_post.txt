@@ -16,3 +16,4 @@ Verdict            no match                   no match
 
 The versions differ in: stem.
 The old calculator, with upright spacers, expects its hands to miss by 1.6.
+The steerer wasn't checked. The new setup needs at least 75.0 of it.

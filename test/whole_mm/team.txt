@@ -11,6 +11,7 @@ Saddle on rails    7.0 back
 Hands miss by      0.8 (0.4 back, 0.6 low)
 Saddle misses by   0.5 (0.3 back, 0.3 high)
 Verdict            MATCH
+The steerer wasn't checked. This setup needs at least 75.0 of it.
 
 2. Noor Haddad on Spare 56
 Lengths are in mm. The tolerance is 3.0 at the hands and 2.0 at the saddle.
@@ -40,6 +41,7 @@ Hands miss by      16.0 (14.9 back, 5.6 low)
 Saddle misses by   11.5 (10.9 forward, 3.2 high)
 Verdict            no match
 With the truck to itself, this bike would be a match.
+The steerer wasn't checked. This setup needs at least 50.0 of it.
 
 Take from the truck:
 1 x stem Alloy 100 (100.0 at -6°), 40.0 high, either way up
