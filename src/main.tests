@@ -399,6 +399,31 @@ test "--whole-mm rounds every bike on a team's sheet" {
   expect_output("team", 1, ["--team", "--whole-mm"], bikes)
 }
 
+// The nearest whole millimetres would put this saddle 0.8 out.
+fn tight_saddle(hands: Place) -> Rider {
+  Rider {
+    ..rider_at("Marta Oyen", hands, 3),
+    saddle: Target { x: -225.5, y: 708.5, tolerance: 0.5 },
+  }
+}
+
+test "versions that agree still do in whole millimetres" {
+  expect_output("agreed", 0, ["--whole-mm"], [(tight_saddle((498, 564)), spare_54())])
+}
+
+test "both saddles stay within tolerance though the hands miss" {
+  expect_output("hands_miss", 1, ["--whole-mm"], [(tight_saddle((520, 592)), spare_54())])
+}
+
+test "so does the saddle of a team's bike" {
+  bikes = [
+    (tight_saddle((520, 592)), spare_54()),
+    (ines(), Frame { ..spare_54(), name: "Cut 54", steerer_length: 75 }),
+  ]
+
+  expect_output("team_hands_miss", 1, ["--whole-mm", "--team"], bikes)
+}
+
 test "any job that can be read keeps its exit code in whole millimetres" (job: Job) {
   OldCalculator.calculate.answer_next(:timed_out)
   var comparison = Comparison.of(job)
