@@ -6,7 +6,7 @@ import ./rounding { has_same_parts }
 import ./rules { Fault, allows }
 import ./search
 import ./setup { Setup }
-import ./verdict { is_match }
+import ./verdict { is_match, is_saddle_within }
 
 pub type OldOutcome =
   | answered(Answer)
@@ -46,6 +46,13 @@ pub fn Comparison.round_to_whole_mm(edit self) {
     @old_outcome is :answered(after) and has_same_parts(after.setup, before.setup)
   } else {
     @old_outcome == old @old_outcome
+  }
+
+  // No saddle leaves its tolerance, and versions that chose one seat still have one.
+  claim if is_saddle_within(@job, (old @new_setup).seat) { is_saddle_within(@job, @new_setup.seat) }
+  claim if old @old_outcome is :answered(before) and @old_outcome is :answered(after) {
+    (if is_saddle_within(@job, before.setup.seat) { is_saddle_within(@job, after.setup.seat) })
+      and (if before.setup.seat == (old @new_setup).seat { after.setup.seat == @new_setup.seat })
   }
 
   @new_setup = rounding.keeping_match(@job, @new_setup)

@@ -561,6 +561,32 @@ test "rounding can cost the old calculator its match, but not the new version" {
   expect report.contains("The versions differ in: stem, post depth.\n")
 }
 
+test "whatever the hands do, rounding keeps each saddle within tolerance, and the same differences" (
+  variation: Variation,
+  tolerance: samples.Steps,
+) {
+  var job = Variation {
+    ..variation,
+    saddle: (variation.saddle.0 / 8, variation.saddle.1 / 4),
+    seat_angle: 0,
+  }.job()
+
+  job.rider.rail_travel = 12
+  job.rider.hands.tolerance = each(0, 100)
+  job.rider.saddle.tolerance = Mm.units(tolerance / 3)
+  job.truck.posts[1].count = 1
+  (exact, rounded) = (report_on(job), report_in_whole_mm(job))
+  for version in 0..2 {
+    if length_in(row(exact, "Saddle misses by")[version]) <= job.rider.saddle.tolerance {
+      expect length_in(row(rounded, "Saddle misses by")[version]) <= job.rider.saddle.tolerance
+    }
+  }
+
+  // The verdicts and all below them are the same, however wide the columns are.
+  expect rounded.cut_text("\nVerdict").1?.words().list()
+    == exact.cut_text("\nVerdict").1?.words().list()
+}
+
 test "in whole millimetres, the parts are the same and the miss is the printed setting's" (
   variation: Variation,
   tolerance: samples.Steps,

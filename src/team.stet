@@ -6,7 +6,7 @@ import ./search { Placement }
 import ./setup { Cockpit, Seat, Setup }
 import ./sharing { Need, Supply, Way }
 import ./stock { Line, Part, Stock, in_setup, in_truck, listed }
-import ./verdict { is_match }
+import ./verdict { is_match, is_saddle_within }
 
 pub const max_bikes = 8
 
@@ -96,6 +96,9 @@ pub fn Plan.round_to_whole_mm(edit self) {
       and has_same_parts(outcome.setup, before.setup)
       and (if allows(before.job, before.setup) { allows(outcome.job, outcome.setup) })
       and (if is_match(before.job, before.setup) { is_match(outcome.job, outcome.setup) })
+      and (if is_saddle_within(before.job, before.setup.seat) {
+        is_saddle_within(outcome.job, outcome.setup.seat)
+      })
   }
 
   for edit outcome in @outcomes {

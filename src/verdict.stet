@@ -1,7 +1,7 @@
 // Whether a setup is the rider's position.
 import ./geometry { Point, hands_at, saddle_at }
 import ./job { Job, Target }
-import ./setup { Setup }
+import ./setup { Seat, Setup }
 
 // This is in picometres, and has no square root or rounding of its own.
 spec fn is_within(point: Point, target: Target) -> Bool {
@@ -22,12 +22,18 @@ pub fn is_match(job: Job, setup: Setup) -> Bool {
       )
       and is_within(saddle_at(job, seat.post, seat.insertion, seat.slide), job.rider.saddle))
 
-  Setup { cockpit: some(cockpit), seat: some(seat) } = setup else return false
-  proof {
-    geometry.rounding_keeps_limit(geometry.hands_miss(job, cockpit), job.rider.hands.tolerance)
-    geometry.rounding_keeps_limit(geometry.saddle_miss(job, seat), job.rider.saddle.tolerance)
-  }
-
+  cockpit = setup.cockpit else return false
+  proof geometry.rounding_keeps_limit(geometry.hands_miss(job, cockpit), job.rider.hands.tolerance)
   geometry.hands_miss(job, cockpit).distance() <= job.rider.hands.tolerance
-    and geometry.saddle_miss(job, seat).distance() <= job.rider.saddle.tolerance
+    and is_saddle_within(job, setup.seat)
+}
+
+pub fn is_saddle_within(job: Job, fitted: Seat?) -> Bool {
+  claim result
+    == (fitted is some(seat)
+      and is_within(saddle_at(job, seat.post, seat.insertion, seat.slide), job.rider.saddle))
+
+  seat = fitted else return false
+  proof geometry.rounding_keeps_limit(geometry.saddle_miss(job, seat), job.rider.saddle.tolerance)
+  geometry.saddle_miss(job, seat).distance() <= job.rider.saddle.tolerance
 }
