@@ -1,12 +1,9 @@
 # Notes
 
 ## Open questions about the spec
-- Should `--whole-mm` ever cost a bike its match? Under a tight saddle tolerance, the nearest whole
-  millimetres can be outside it. The ticket doesn't say, so rules 6 and 9 win: the match is kept, in
-  tenths if it has to be. The old calculator's column isn't under those rules, so it can lose its
-  match, and then the versions can differ in a setting that both had chosen.
-- Should a post whose limits hold no whole millimetre, such as 150.2 to 150.8, stay in tenths? It does,
-  since rule 2 rules out rounding it and rule 12 rules out another post.
+- Is rule 14 about the whole seat, or each figure of it? I took it as the whole. If the versions choose
+  different seats, each is rounded for its own limits and miss, so a depth or a slide that they shared
+  could come apart. They've only been seen to choose different seats at seat angles of exactly 60 and 90.
 
 ## Rules that must always hold
 1. I'm never told to fit a part that isn't in the truck, or more spacers of a size than it has.
@@ -28,6 +25,8 @@
 11. The saddle's miss that I read is that of the depth and the slide that are printed above it.
 12. I'm told to fit the same stem, spacers and post with `--whole-mm` as without it.
 13. I'm never shown a new setup's stem unless the steerer was checked, or I'm told how much it needs.
+14. `--whole-mm` never takes a saddle out of its tolerance, nor makes the versions differ where they
+    agreed.
 
 ## Other rules
 - The old calculator to compare with is legacy/bike_fit.py, which was written from the spec's words.
@@ -47,9 +46,9 @@
   of the rails. The miss, the verdict and the line of differences go by the settings that are printed.
 - A depth or a slide that would round past a limit of the frame, the post or the rails is rounded the
   other way. A depth stays in tenths if that's past a limit too.
-- If that rounding would cost the new version or a team's bike its match, each figure may go up, go
-  down or stay in tenths. Of the matches within the limits, the one with the fewest figures in tenths
-  wins, then the nearest to the target.
+- If that rounding would take a saddle out of its tolerance, each figure may go up, go down or stay in
+  tenths. Of the settings within the limits and the tolerance, the one with the fewest figures in tenths
+  wins, then the nearest to the target. The report doesn't say why a figure has tenths.
 - The old calculator's setup is checked before it's rounded, so rounding never excuses a broken rule.
 - The saddle is taken to be level.
 - A miss is printed rounded up to 0.1 mm, so one outside the tolerance never looks inside it. Its

@@ -94,10 +94,12 @@ settings that are printed. Spacers aren't rounded.
 Two things come before the nearest millimetre:
 - **The limits.** A figure that would round past a limit of the frame, the post or the rails is rounded
   the other way. A depth stays in tenths if its limits hold no whole millimetre.
-- **A match.** If rounding would cost the new version or a team's bike its match, a figure is rounded
-  the other way, or at worst stays in tenths. The old calculator's setup can lose its match.
+- **The saddle's tolerance.** If rounding would take a saddle out of its tolerance, a figure is rounded
+  the other way, or at worst stays in tenths. That goes for both columns and every bike of a team,
+  whatever the hands do.
 
-So **if a figure still has tenths, don't round it yourself.** That would break a limit or lose the match.
+So **if a figure still has tenths, don't round it yourself.** That would break a limit or take the
+saddle out of its tolerance.
 
 ## The three files
 Start from those in examples/. Lengths are millimetres to one decimal place, and angles are degrees
@@ -155,10 +157,12 @@ Which of a team's bikes get a match, and with which parts (steps 1 and 2), is on
 With `--whole-mm`:
 - Rounding changes no stem, spacer or post, in either column or on any bike, nor the list to take.
 - A rounded setup still keeps within the insertion limits and the rails.
-- The new version, and each bike of a team, keeps any match that it had.
+- A saddle that's within its tolerance stays within it, in both columns and on each bike of a team. So
+  none loses a match.
+- If both versions chose the same post, depth and slide, they're rounded alike.
 - Rounding gives the nearest whole depth and slide that the limits allow, with .5 going as above, unless
-  that would lose such a match. Which setting it gives then is only tested. So is that every setup
-  that's shown gets rounded.
+  that would take the saddle out of its tolerance. Which setting it gives then is only tested. So is
+  that every setup that's shown gets rounded.
 
 ## What's checked on every run
 Nothing is proved about the old calculator. Its setup is checked against the rules of stock, limits, the

@@ -39,7 +39,6 @@ pub fn Comparison.of(job: Job) -> Comparison {
   Comparison { job, old_outcome: ask_old_calculator(job), new_setup: search.nearest_setup(job) }
 }
 
-// Only the new version has to find a match where there is one, so the old one's may be lost.
 pub fn Comparison.round_to_whole_mm(edit self) {
   claim @job == old @job and has_same_parts(@new_setup, old @new_setup)
   claim if old @old_outcome is :answered(before) {
@@ -55,8 +54,10 @@ pub fn Comparison.round_to_whole_mm(edit self) {
       and (if before.setup.seat == (old @new_setup).seat { after.setup.seat == @new_setup.seat })
   }
 
-  @new_setup = rounding.keeping_match(@job, @new_setup)
-  if edit @old_outcome is :answered(answer) { answer.setup = rounding.nearest(@job, answer.setup) }
+  @new_setup = rounding.in_whole_mm(@job, @new_setup)
+  if edit @old_outcome is :answered(answer) {
+    answer.setup = rounding.in_whole_mm(@job, answer.setup)
+  }
 }
 
 fn ask_old_calculator(job: Job) -> OldOutcome {

@@ -547,18 +547,18 @@ test "rounding doesn't excuse an old setup that breaks a rule" {
     .ends_with("because too little of its seat post is in the frame.\n")
 }
 
-test "rounding can cost the old calculator its match, but not the new version" {
+test "rounding costs neither version its match" {
   var job = samples.example()
   job.rider.hands.tolerance = 11
   job.rider.saddle = Target { x: -224.5, y: 710.6, tolerance: 0.4 }
   expect row(report_on(job), "Verdict") == ["MATCH", "MATCH"]
 
   report = report_in_whole_mm(job)
-  expect row(report, "Post depth") == ["147.0 in, 203.0 showing", "147.3 in, 202.7 showing"]
+  expect row(report, "Post depth") == ["147.3 in, 202.7 showing", "147.3 in, 202.7 showing"]
   expect row(report, "Saddle on rails") == ["7.0 back", "7.0 back"]
-  expect row(report, "Saddle misses by") == ["0.5 (0.3 back, 0.3 high)", "0.3 (0.2 back)"]
-  expect row(report, "Verdict") == ["no match", "MATCH"]
-  expect report.contains("The versions differ in: stem, post depth.\n")
+  expect row(report, "Saddle misses by") == ["0.3 (0.2 back)", "0.3 (0.2 back)"]
+  expect row(report, "Verdict") == ["MATCH", "MATCH"]
+  expect report.contains("The versions differ in: stem.\n")
 }
 
 test "whatever the hands do, rounding keeps each saddle within tolerance, and the same differences" (
@@ -600,14 +600,13 @@ test "in whole millimetres, the parts are the same and the miss is the printed s
     expect row(rounded, label) == row(exact, label)
   }
 
-  expect row(rounded, "Verdict")[1] == row(exact, "Verdict")[1]
+  expect row(rounded, "Verdict") == row(exact, "Verdict")
   for version in 0..2 {
     seat = read_seat(rounded, version, job.truck)
     expect rules.fault_in(job, Setup { cockpit: none, seat }) is none
     expect_miss(row(rounded, "Saddle misses by")[version], geometry.saddle_miss(job, seat))
 
-    has_match_to_keep = version == 1 and row(exact, "Verdict")[1] == "MATCH"
-    if not has_match_to_keep {
+    if length_in(row(exact, "Saddle misses by")[version]) > job.rider.saddle.tolerance {
       expect seat.insertion.units % 10 == 0 and seat.slide.units % 10 == 0
     }
   }

@@ -3,30 +3,37 @@ import ./geometry
 import ./job { Job, Length, Mm, Offset }
 import ./rules { allows, allows_seat }
 import ./setup { Seat, Setup }
-import ./verdict { is_match }
+import ./verdict { is_match, is_saddle_within }
 
 pub spec fn has_same_parts(a: Setup, b: Setup) -> Bool {
   a.cockpit == b.cockpit and a.seat?.post == b.seat?.post
 }
 
-// Each figure goes to the nearest whole millimetre that its limits allow.
-pub fn nearest(job: Job, take setup: Setup) -> Setup {
+// This is the one rule for both columns and every bike of a team. It never looks at the hands.
+pub fn in_whole_mm(job: Job, take setup: Setup) -> Setup {
   claim has_same_parts(result, setup)
   claim if allows(job, setup) { allows(job, result) }
-  claim if setup.seat is some(exact) and allows_seat(job, exact) {
-    result.seat is some(seat)
-      and is_nearest_depth(job, exact, seat.insertion)
-      and is_nearest_slide(job, exact, seat.slide)
+  claim if is_match(job, setup) { is_match(job, result) }
+  claim if is_saddle_within(job, setup.seat) { is_saddle_within(job, result.seat) }
+  claim if setup.seat is some(exact) { result.seat == keeping_tolerance(job, exact) }
+
+  exact = setup.seat else return setup
+  Setup { ..setup, seat: keeping_tolerance(job, exact) }
+}
+
+// Each figure goes to the nearest whole millimetre that its limits allow.
+fn nearest(job: Job, exact: Seat) -> Seat {
+  claim result.post == exact.post
+  claim if allows_seat(job, exact) {
+    allows_seat(job, result)
+      and is_nearest_depth(job, exact, result.insertion)
+      and is_nearest_slide(job, exact, result.slide)
   }
 
-  seat = setup.seat else return setup
-  Setup {
-    ..setup,
-    seat: Seat {
-      ..seat,
-      insertion: whole_depth(job, seat),
-      slide: whole_slide(seat.slide, job.rider.rail_travel),
-    },
+  Seat {
+    ..exact,
+    insertion: whole_depth(job, exact),
+    slide: whole_slide(exact.slide, job.rider.rail_travel),
   }
 }
 
@@ -67,31 +74,29 @@ fn whole_slide(slide: Offset, rail_travel: Length) -> Offset {
   Mm(slide.to_int(:half_down).clamp(-most, most))
 }
 
-// Rounds as `nearest` does, unless that would cost the setup its match. Then either figure may go
-// the other way, or at worst stay in tenths.
-pub fn keeping_match(job: Job, take setup: Setup) -> Setup {
-  claim has_same_parts(result, setup)
-  claim if allows(job, setup) { allows(job, result) }
-  claim if is_match(job, setup) { is_match(job, result) }
-  claim if is_match(job, nearest(job, setup)) or not is_match(job, setup) {
-    result == nearest(job, setup)
+// Rounds as `nearest` does, unless that would take the saddle out of its tolerance. Then either
+// figure may go the other way, or at worst stay in tenths.
+fn keeping_tolerance(job: Job, exact: Seat) -> Seat {
+  claim result.post == exact.post
+  claim if allows_seat(job, exact) { allows_seat(job, result) }
+  claim if is_saddle_within(job, exact) { is_saddle_within(job, result) }
+  claim if is_saddle_within(job, nearest(job, exact)) or not is_saddle_within(job, exact) {
+    result == nearest(job, exact)
   }
 
-  rounded = nearest(job, setup)
-  if is_match(job, rounded) or not is_match(job, setup) { return rounded }
+  rounded = nearest(job, exact)
+  if is_saddle_within(job, rounded) or not is_saddle_within(job, exact) { return rounded }
 
-  exact = setup.seat else panic("a match has a seat")
-  var best = exact
+  var best = copy exact
   for insertion in ways_to_give(exact.insertion) {
     for slide in ways_to_give(exact.slide) {
       seat = Seat { ..exact, insertion, slide }
-      other = Setup { ..setup, seat }
-      if rules.fault_in(job, other) is not none or not is_match(job, other) { continue }
+      if rules.seat_fault(job, seat) is not none or not is_saddle_within(job, seat) { continue }
       if rank(job, seat) < rank(job, best) { best = seat }
     }
   }
 
-  Setup { ..setup, seat: best }
+  best
 }
 
 fn ways_to_give(length: Mm) -> [Mm; 3] {

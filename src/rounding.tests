@@ -1,8 +1,8 @@
 import ./job { Target }
 import ./samples
 
-fn set_to(job: Job, insertion: Length, slide: Offset) -> Setup {
-  Setup { cockpit: samples.cockpit(), seat: Seat { post: job.truck.posts[1], insertion, slide } }
+fn set_to(job: Job, insertion: Length, slide: Offset) -> Seat {
+  Seat { post: job.truck.posts[1], insertion, slide }
 }
 
 test "a depth goes to the nearest millimetre, and deeper at .5" {
@@ -52,7 +52,7 @@ test "a slide isn't rounded off the end of the rails" {
 
 test "without a post, there's nothing to round" {
   setup = Setup { cockpit: samples.cockpit(), seat: none }
-  expect nearest(samples.example(), setup) == setup
+  expect in_whole_mm(samples.example(), setup) == setup
 }
 
 // The saddle is nearest at 147.5 in and 6.5 back. Around that, it misses by:
@@ -67,23 +67,29 @@ fn between_marks(tolerance: Length) -> Job {
   job
 }
 
-test "a match is kept, with as few tenths as it can be, and then as near" {
+test "a tolerance is kept, with as few tenths as it can be, and then as near" {
   cases: List<(Mm, Mm, Mm)> = [(0.9, 148, -6), (0.8, 148, -7), (0.5, 147.5, -7), (0.4, 147.5, -6.5)]
   (tolerance, insertion, slide) = each(cases)
   job = between_marks(tolerance)
-  expect keeping_match(job, set_to(job, 147.5, -6.5)) == set_to(job, insertion, slide)
+  expect keeping_tolerance(job, set_to(job, 147.5, -6.5)) == set_to(job, insertion, slide)
 }
 
-test "a match isn't kept by going past a limit" {
+test "a tolerance isn't kept by going past a limit" {
   var job = between_marks(0.6)
   job.frame.max_insertion = 147.9
-  expect keeping_match(job, set_to(job, 147.5, -6.5)) == set_to(job, 147.5, -7)
+  expect keeping_tolerance(job, set_to(job, 147.5, -6.5)) == set_to(job, 147.5, -7)
   job.rider.rail_travel = 6.9
-  expect keeping_match(job, set_to(job, 147.5, -6.5)) == set_to(job, 147, -6.5)
+  expect keeping_tolerance(job, set_to(job, 147.5, -6.5)) == set_to(job, 147, -6.5)
 }
 
-test "a setup whose hands miss has no match to keep" {
+test "a saddle is kept within tolerance though the hands miss, or there's no stem" {
   var job = between_marks(0.4)
   job.rider.hands.tolerance = 0.7
-  expect keeping_match(job, set_to(job, 147.5, -6.5)) == set_to(job, 148, -6)
+  setup = Setup { cockpit: each(none, samples.cockpit()), seat: set_to(job, 147.5, -6.5) }
+  expect in_whole_mm(job, setup) == setup
+}
+
+test "a saddle that's outside its tolerance goes to the nearest millimetres" {
+  job = between_marks(0)
+  expect keeping_tolerance(job, set_to(job, 147.5, -6.5)) == set_to(job, 148, -6)
 }

@@ -112,7 +112,7 @@ pub fn tally(spacers: [Spacers], thickness: Thickness) -> i128 {
   spacers.sum(size => i128(if size.thickness == thickness { size.count } else { 0 }))
 }
 
-fn seat_fault(job: Job, seat: Seat) -> Fault? {
+pub fn seat_fault(job: Job, seat: Seat) -> Fault? {
   claim (result is none) == allows_seat(job, seat)
 
   Seat { post, insertion, slide } = seat

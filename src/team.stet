@@ -102,7 +102,7 @@ pub fn Plan.round_to_whole_mm(edit self) {
   }
 
   for edit outcome in @outcomes {
-    outcome.setup = rounding.keeping_match(outcome.job, outcome.setup)
+    outcome.setup = rounding.in_whole_mm(outcome.job, outcome.setup)
   }
 }
 

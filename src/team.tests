@@ -32,7 +32,7 @@ test "a bike that can't be a match takes nothing that a later match needs" {
   expect verdicts(plan) == [false, true] and not plan.outcomes[0].lost_to_sharing
 }
 
-test "every bike's saddle is rounded, match or not, and none loses its match" {
+test "every bike's saddle is rounded, match or not, and none leaves its tolerance" {
   var truck = samples.example().truck
   truck.stems[4].count = 2
   truck.spacers = [spacers(10, 6)]
@@ -42,7 +42,7 @@ test "every bike's saddle is rounded, match or not, and none loses its match" {
   tight.rider.saddle = Target { ..easy.rider.saddle, tolerance: 0.2 }
   var plan = Plan.of([easy, tight, tight], truck)
   plan.round_to_whole_mm()
-  settings: List<(Mm, Mm)> = [(147, -7), (147.3, -6.8), (147, -7)]
+  settings: List<(Mm, Mm)> = [(147, -7), (147.3, -6.8), (147.3, -6.8)]
   for at, (insertion, slide) in settings {
     seat = plan.outcomes[at].setup.seat else panic("there's a post for each")
     expect seat.insertion == insertion and seat.slide == slide

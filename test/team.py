@@ -39,9 +39,11 @@ def check_rounding(exact, rounded, rider, frame):
 
     _, _, length, setback, _ = exact["Post size"].replace(",", "").split()
     saddle = saddle_at(rider, frame, float(setback), float(length) - allowed[0], allowed[1])
-    if exact["Verdict"] == "MATCH" and not is_within(saddle, rider["saddle"]):
+    tolerance = rider["saddle"]["tolerance"]
+    if float(exact["Saddle misses by"].split()[0]) <= tolerance and not is_within(saddle, rider["saddle"]):
+        assert float(rounded["Saddle misses by"].split()[0]) <= tolerance, rounded
         assert all(abs(a - b) < 1 for a, b in zip(setting_in(rounded), (depth, slide))), rounded
-        return "match"
+        return "tolerance"
     assert setting_in(rounded) == allowed, rounded
     return "nearest" if allowed == asked else "limit"
 
@@ -88,4 +90,4 @@ for _ in range(60):
     truck = truck_of([100, 110, 120], [6, 17], [(10, 20), (5, 8)], [350], [0, 10, 15, 25], lambda: rng.randint(1, 3))
     decided += run_in_whole_mm(bikes, truck, seconds=2)
 
-assert all(decided[rule] >= 10 for rule in ["nearest", "limit", "match"]), decided
+assert all(decided[rule] >= 10 for rule in ["nearest", "limit", "tolerance"]), decided
