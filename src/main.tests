@@ -338,6 +338,31 @@ test "there's nothing to take from a truck with only spacers" {
   expect_sheet("empty_truck", 1, [(marta(), spare_54()), (marta(), spare_54())], truck)
 }
 
+test "a post that went to another bike reads none left" {
+  truck = Truck { ..samples.example().truck, posts: [one_post("Setback 350")] }
+  bikes = [(rider_at("Marta Oyen", (489, 592), 0.5), spare_54()), (marta(), spare_54())]
+  expect_sheet("no_post_left", 1, bikes, truck)
+}
+
+test "none fits is only said of a part that wouldn't fit from the whole truck either" {
+  tall = Stem { ..samples.stem("Alloy 110"), name: "Tall 110", clamp_height: 50 }
+  truck = Truck {
+    ..samples.example().truck,
+    stems: [samples.stem("Track 120"), tall],
+    posts: [one_post("Setback 350")],
+  }
+
+  bikes = [
+    (marta(), spare_54()),
+    (marta(), Frame { ..spare_54(), name: "Cut 54", steerer_length: 50 }),
+    (marta(), Frame { ..spare_54(), name: "Wide 54", post_diameter: 30.9 }),
+    (marta(), Frame { ..spare_54(), name: "Stub 54", steerer_length: 40 }),
+    (marta(), Frame { ..spare_54(), name: "Other 54" }),
+  ]
+
+  expect_sheet("empty_cells", 1, bikes, truck)
+}
+
 test "a later bike's bad frame is named, and there's no sheet" {
   Fs.files["bent.json"] = frame_json.replace("72.5", "95")
   Env.arguments = ["--team", "rider", "frame", "rider", "bent.json", "truck"]
