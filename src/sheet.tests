@@ -104,3 +104,28 @@ test "a bike's stem is shown only with its steerer checked, or with the least th
     }
   }
 }
+
+fn cell(sheet: Str, bike: Int, label: Str) -> Text {
+  rows = sheet.lines().filter(line => line.starts_with("{label}  "))
+  rows[bike].trim_prefix(label).trim()
+}
+
+test "an empty cell reads none left if the bike would get a part by itself, and else as it would then" (
+  seed: u64,
+) {
+  (bikes, truck) = drawn_team(seed)
+  sheet = render(Plan.of(bikes, truck))
+  for at, bike in bikes {
+    alone = render(Plan.of([bike], truck))
+    expect not alone.contains("none left")
+    for (label, detail) in [("Stem", "Stem clamp"), ("Seat post", "Post size")] {
+      if cell(sheet, at, detail) != "-" {
+        expect not cell(sheet, at, label).starts_with("none")
+      } else if cell(alone, 0, detail) != "-" {
+        expect cell(sheet, at, label) == "none left"
+      } else {
+        expect cell(sheet, at, label) == cell(alone, 0, label)
+      }
+    }
+  }
+}
