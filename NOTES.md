@@ -27,6 +27,8 @@
 13. I'm never shown a new setup's stem unless the steerer was checked, or I'm told how much it needs.
 14. `--whole-mm` never takes a saddle out of its tolerance, nor makes the versions differ where they
     agreed.
+15. `none fits` and `none in stock` are never said of a part that the bike only lacks because of the
+    sharing.
 
 ## Other rules
 - The old calculator to compare with is legacy/bike_fit.py, which was written from the spec's words.
@@ -74,4 +76,4 @@
   first, among those that leave all the later ones their matches, and the fewest spacers that do so.
   Of equally few, any will do, so they may not be the ones that a run without `--team` lists.
 - A team's other bikes come last, in order. Each takes what the new geometry would choose from a truck
-  holding only what's left. So its stem reads `none in stock` once the others have taken them all.
+  holding only what's left.

@@ -54,7 +54,11 @@ repeated. The old calculator isn't run.
 3. The other bikes come last, in order, and each takes the nearest setup from what's left.
 
 The sheet has the rows above for each bike, and says if one would be a match with the truck to
-itself, and then if its steerer wasn't checked. It ends with what to take, and the tally. test/sheets has some whole ones.
+itself, and then if its steerer wasn't checked. It ends with what to take, and the tally. test/sheets has
+some whole ones.
+
+A stem or a post reads `none left` if the bike gets none, but would get one with the truck to itself.
+Otherwise an empty cell reads as it would with the truck to itself.
 
 ```text
 Take from the truck:
@@ -149,7 +153,8 @@ For a team:
   The exit code is 0 if every bike is a match, and else 1.
 - A bike that's left without a match (step 3) gets the nearest setup from what's left, within the same
   limits as a single bike. It's said to be a match with the truck to itself exactly when it would be.
-  Only the choosing and that test are proved. That they're given the right parts to choose from, and
+  If it gets no stem or no post, that's put down to the sharing unless none in the whole truck fits.
+  Only the choosing and those tests are proved. That they're given the right parts to choose from, and
   that their answers reach the sheet, is only tested.
 
 Which of a team's bikes get a match, and with which parts (steps 1 and 2), is only tested.
@@ -186,8 +191,9 @@ the truck has.
   and teams are printed with and without it, read back, compared and measured again.
 - The line that says where the versions differ, for every combination of differences.
 - That the miss which the old calculator expects is rounded as the measured ones are.
-- Whether a missing stem reads `none fits` or `none in stock`, and which reason is given for an old
-  setup that's withheld.
+- Whether an empty cell reads `none fits`, `none in stock` or `none left`. Each bike of a drawn team is
+  compared with its sheet by itself.
+- Which reason is given for an old setup that's withheld.
 - That the report, and each bike of a sheet, ends with the steerer that it needs whenever it shows a new
   stem on one that wasn't checked.
 - That the new setup is still shown when the old calculator fails or crashes.

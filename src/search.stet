@@ -51,6 +51,18 @@ pub spec fn has_no_match(job: Job) -> Bool {
   }
 }
 
+pub spec fn has_no_cockpit(job: Job) -> Bool {
+  every cockpit: Cockpit {
+    if hands_miss(job, cockpit) returns _ { not allows_cockpit(job, cockpit) }
+  }
+}
+
+pub spec fn has_no_seat(job: Job) -> Bool {
+  every seat: Seat {
+    if saddle_miss(job, seat) returns _ { not allows_seat(job, seat) }
+  }
+}
+
 // A tie goes to the stem that's listed first, then to one that isn't flipped, then to a lower
 // stack.
 fn nearest_cockpit(job: Job) -> Cockpit? {

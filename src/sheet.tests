@@ -1,5 +1,5 @@
 import random
-import ./job { Frame, Job, Mm, Post, Stem, Target, Truck }
+import ./job { Frame, Mm, Stem, Target }
 import ./samples { spacers }
 import ./team { Bike, Bikes }
 
@@ -26,14 +26,14 @@ test "a stem is listed unflipped, and spacers thickest first" {
   ]
 }
 
-test "a stem's cell goes by what's left when its bike's turn comes" {
+test "a stem's cell reads none left, whether or not one that doesn't fit is left" {
   var job = samples.example()
   job.truck.stems = [samples.stem("Track 120")]
-  expect sheet_for(job, 2).count("Stem               none in stock\n") == 1
+  expect sheet_for(job, 2).count("Stem               none left\n") == 1
 
   job.frame.steerer_length = 85
   job.truck.stems.push(Stem { ..samples.stem("Track 110"), clamp_height: 90 })
-  expect sheet_for(job, 2).count("Stem               none fits\n") == 1
+  expect sheet_for(job, 2).count("Stem               none left\n") == 1
 }
 
 // The second bike takes the last stem after the first has found that none fits.

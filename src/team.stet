@@ -18,10 +18,16 @@ pub fn Bike.job(self, truck: Truck) -> Job { Job { rider: @rider, frame: @frame,
 pub data Outcome {
   job: Job,  // Its truck holds what was left when this bike's turn came.
   setup: Setup,
-  lost_to_sharing: Bool,  // It's no match, but would be one with the truck to itself.
+  lost_to_sharing: Bool,    // It's no match, but would be one with the truck to itself.
+  lost_stem: Bool = false,  // It has none, but would have one with the truck to itself.
+  lost_post: Bool = false,  // likewise
 }
 
-pub type Plan { pub readonly outcomes: List<Outcome>, pub readonly to_take: List<Line> }
+pub type Plan {
+  pub readonly truck: Truck,  // before anything was taken
+  pub readonly outcomes: List<Outcome>,
+  pub readonly to_take: List<Line>,
+}
 
 spec fn used(outcomes: [Outcome], part: Part) -> Int {
   outcomes.sum(outcome => in_setup(outcome.setup, part))
@@ -69,7 +75,7 @@ pub fn Plan.of(bikes: Bikes, truck: Truck) -> Plan {
     left.hand_out(outcomes[at].setup)
   }
 
-  Plan { outcomes, to_take: left.taken_since(whole) }
+  Plan { truck, outcomes, to_take: left.taken_since(whole) }
 }
 
 // Sets up a bike that's left without a match.
@@ -78,12 +84,22 @@ fn make_do(bike: Bike, left: Truck, whole: Truck) -> Outcome {
   claim search.is_nearest(result.job, result.setup)
   claim result.lost_to_sharing != search.has_no_match(bike.job(whole))
 
+  // A missing part is put down to the sharing, unless nothing in the whole truck could be fitted.
+  claim if result.setup.cockpit is none {
+    result.lost_stem or search.has_no_cockpit(bike.job(whole))
+  }
+
+  claim if result.setup.seat is none { result.lost_post or search.has_no_seat(bike.job(whole)) }
+
   job = bike.job(left)
-  alone = bike.job(whole)
+  setup = search.nearest_setup(job)
+  alone = search.nearest_setup(bike.job(whole))
   Outcome {
     job,
-    setup: search.nearest_setup(job),
-    lost_to_sharing: is_match(alone, search.nearest_setup(alone)),
+    setup,
+    lost_to_sharing: is_match(bike.job(whole), alone),
+    lost_stem: setup.cockpit is none and alone.cockpit is not none,
+    lost_post: setup.seat is none and alone.seat is not none,
   }
 }
 
@@ -93,6 +109,8 @@ pub fn Plan.round_to_whole_mm(edit self) {
     before = (old @outcomes)[at]
     outcome.job == before.job
       and outcome.lost_to_sharing == before.lost_to_sharing
+      and outcome.lost_stem == before.lost_stem
+      and outcome.lost_post == before.lost_post
       and has_same_parts(outcome.setup, before.setup)
       and (if allows(before.job, before.setup) { allows(outcome.job, outcome.setup) })
       and (if is_match(before.job, before.setup) { is_match(outcome.job, outcome.setup) })

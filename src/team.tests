@@ -173,7 +173,7 @@ fn expect_as_the_ticket_says(bikes: Bikes, truck: Truck) {
 
   for at, bike in bikes {
     if matched.has(at) { continue }
-    Outcome { job, setup, lost_to_sharing } = plan.outcomes[at]
+    Outcome { job, setup, lost_to_sharing, .. } = plan.outcomes[at]
     expect job == bike.job(left) and setup == search.nearest_setup(job)
     expect lost_to_sharing == can_all_match([bike], whole)
     left = without(left, setup)

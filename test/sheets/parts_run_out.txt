@@ -34,7 +34,7 @@ Lengths are in mm. The tolerance is 3.0 at the hands and 2.0 at the saddle.
 Stem               Track 110 (110.0 at -17°)
 Stem clamp         40.0 high, one way up
 Spacers            none
-Seat post          none fits
+Seat post          none left
 Post size          -
 Post's own limits  -
 Post depth         -
