@@ -363,6 +363,11 @@ test "none fits is only said of a part that wouldn't fit from the whole truck ei
   expect_sheet("empty_cells", 1, bikes, truck)
 }
 
+test "a team's bike takes the first of two stems that put the hands in one place" {
+  Job { rider, frame, truck } = samples.tied_stems_job()
+  expect_sheet("tied_stems", 0, [(rider, frame)], truck)
+}
+
 test "a later bike's bad frame is named, and there's no sheet" {
   Fs.files["bent.json"] = frame_json.replace("72.5", "95")
   Env.arguments = ["--team", "rider", "frame", "rider", "bent.json", "truck"]

@@ -41,6 +41,13 @@ test "a miss that the old calculator expects outside the tolerance doesn't look 
   expect above_warning(report).ends_with("expects its hands to miss by 3.1.\n")
 }
 
+test "the new version takes the first of two stems that put the hands in one place" {
+  report = report_on(samples.tied_stems_job())
+  expect row(report, "Stem") == ["Second (110.0 at -20°)", "First (110.0 at -20°)"]
+  expect row(report, "Spacers") == ["15.0 = 1 x 10.0 + 1 x 5.0", "20.0 = 2 x 10.0"]
+  expect report.contains("The versions differ in: stem, spacers.\n")
+}
+
 test "a flipped stem is shown with the angle that it has on the bike" {
   var job = samples.example()
   job.rider.hands.x = 478.5

@@ -58,6 +58,17 @@ pub fn tall_stem_job() -> Job {
   job
 }
 
+// First on 20 mm of spacers and Second on 15 both put the middle of the clamp 56.9 up the steerer.
+pub fn tied_stems_job() -> Job {
+  var job = example()
+  job.rider.hands = Target { x: 477, y: 587, tolerance: 3 }
+  job.frame.head_angle = 71
+  job.frame.headset_cover = 16.8
+  first = Stem { name: "First", length: 110, angle: -20, clamp_height: 40.2, count: 1 }
+  job.truck.stems = [first, Stem { ..first, name: "Second", clamp_height: 50.2 }]
+  job
+}
+
 // Tries each length of steerer on a frame, until the rules allow this cockpit.
 pub fn shortest_steerer(take job: Job, cockpit: Cockpit) -> Mm {
   for tenths in 0..=2000 {
