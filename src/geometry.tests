@@ -1,4 +1,5 @@
-import ./job { Rider, TubeAngle }
+import random
+import ./job { Degrees, Rider, StemAngle, TubeAngle }
 import ./samples
 
 // Angles of 60 and 30 degrees have a cosine or a sine of a half, so these can be checked by hand.
@@ -50,6 +51,36 @@ test "spacers move the hands by their own height, and never forward" (
   moved = Miss { forward: high.x - low.x, up: high.y - low.y }
   expect moved.forward <= 0 and moved.up >= 0
   expect (F64(moved.forward).hypot(F64(moved.up)) - F64(height) * 1e9).abs() <= 2.0
+}
+
+// A tie between stems goes by their order only if their places are equal to the picometre. Rounding
+// would part only about one such pair in ten thousand, so it takes many draws.
+test "cockpits that put the hands in one place get one point" (seed: u64) {
+  var rng = random.new(seed), frame = samples.example().frame
+  for _ in 0..5000 {
+    frame.head_angle = Degrees.units(6000 + rng.below(3000))
+    frame.headset_cover = Mm.units(rng.below(300))
+    length = Mm.units(rng.below(1500))
+    angle = Degrees.units(rng.below(9000) - 4500)
+    stem = Stem { ..level_stem, length, angle, clamp_height: Mm.units(300 + rng.below(300)) }
+    height = Mm.units(rng.below(400))
+    lift = Mm.units(rng.below(200))
+
+    // Each pair is a stem on `height`, and one that needs some spacers more to end where it does.
+    pairs: [(Stem, Stem, Mm); 5] = [
+      (Stem { ..stem, clamp_height: stem.clamp_height + lift * 2 }, stem, lift),
+      (Stem { ..stem, angle: 30 }, Stem { ..stem, angle: -30 }, length),
+      (Stem { ..stem, angle: 90 }, Stem { ..stem, angle: -90, length: lift }, length + lift),
+      (Stem { ..stem, angle: 90, length: length + lift }, Stem { ..stem, angle: 90 }, lift),
+      (Stem { ..stem, angle: 90 }, Stem { ..stem, length: 0 }, length),
+    ]
+
+    for (high, low, more) in pairs {
+      place = hands_at(frame, high, false, height)
+      expect hands_at(frame, low, false, height + more) == place
+      expect hands_at(frame, Stem { ..low, angle: -low.angle }, true, height + more) == place
+    }
+  }
 }
 
 // The proofs leave out a call that panics, which these would do for a point over 20 m away.
