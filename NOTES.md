@@ -56,7 +56,8 @@
 - A miss is printed rounded up to 0.1 mm, so one outside the tolerance never looks inside it. Its
   forward and upward parts are rounded to the nearest, and left out if that's 0.
 - Of equally near cockpits, the stem listed first wins, then unflipped, then the lower stack. Each
-  height is made from the fewest spacers.
+  height is made from the fewest spacers. Two in one place always tie, and any others are compared to a
+  picometre. The old calculator settles its own ties.
 - Of posts whose misses print alike, the one clamped nearest the middle of the rails wins.
 - Different parts may share a name. The report prints all that tells them apart.
 - A size of spacer may be on several lines of the truck's file. Their counts add up. Both columns list

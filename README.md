@@ -197,7 +197,8 @@ the truck has.
 - That the report, and each bike of a sheet, ends with the steerer that it needs whenever it shows a new
   stem on one that wasn't checked.
 - That the new setup is still shown when the old calculator fails or crashes.
-- The ties that NOTES.md settles, and that a height is made from the fewest spacers.
+- The ties that NOTES.md settles, that cockpits which put the hands in one place do tie, and that a
+  height is made from the fewest spacers.
 - Reading and refusing the files, the report's layout, exit codes 2 and 3, and that the program exits
   with the code that was chosen.
 - That a team's bike is never left without a match that it could have together with the earlier

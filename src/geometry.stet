@@ -1,5 +1,5 @@
 // Where a setup puts the hands and the saddle, seen from the side of the bike.
-import ./job { Job, Length, Mm, Offset, Post, Stem, Target, Frame }
+import ./job { Degrees, Job, Length, Mm, Offset, Post, Stem, Target, Frame }
 import ./setup { Cockpit, Seat }
 
 // Each point is rounded once, so that everything after the trigonometry is exact. The unit is tiny
@@ -17,15 +17,28 @@ fn picometres(millimetres: F64) -> Picometres {
 
 // The headset cover, the spacers and the stem's clamp all lie along the steerer, which leans back.
 // So a spacer moves the hands back as well as up.
+//
+// Cockpits that end in one place have to get one point, or rounding would settle their tie. So
+// lengths along the steerer are added up before they become floats.
 pub fn hands_at(frame: Frame, stem: Stem, is_flipped: Bool, spacer_height: Length) -> Point {
   head = F64(frame.head_angle).to_radians()
-  up_steerer = F64(frame.headset_cover + spacer_height) + F64(stem.clamp_height) / 2.0
-  stem_angle = if is_flipped { -F64(stem.angle) } else { F64(stem.angle) }
-  rise = (90.0 - F64(frame.head_angle) + stem_angle).to_radians()
+  (lift, length, angle) =
+    standard_form(stem.length, if is_flipped { -stem.angle } else { stem.angle })
+  up_steerer = F64((frame.headset_cover + spacer_height + lift) * 2 + stem.clamp_height) / 2.0
+  rise = (90.0 - F64(frame.head_angle) + F64(angle)).to_radians()
   Point {
-    x: picometres(F64(frame.reach) - up_steerer * head.cos() + F64(stem.length) * rise.cos()),
-    y: picometres(F64(frame.stack) + up_steerer * head.sin() + F64(stem.length) * rise.sin()),
+    x: picometres(F64(frame.reach) - up_steerer * head.cos() + F64(length) * rise.cos()),
+    y: picometres(F64(frame.stack) + up_steerer * head.sin() + F64(length) * rise.sin()),
   }
+}
+
+// Returns a distance up the steerer, and a length and an angle that end where this stem does from
+// there. Only at these angles can one stem end exactly where a stem of another shape does.
+fn standard_form(length: Length, angle: Degrees) -> (Mm, Mm, Degrees) {
+  if angle == 30 { return (length, length, -30) }
+  if angle == 90 { return (length, 0, 0) }
+  if angle == -90 { return (-length, 0, 0) }
+  (0, length, angle)
 }
 
 // The saddle is level, so its slide moves it straight forward. That's added after the rounding, so
