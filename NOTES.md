@@ -56,12 +56,14 @@
 - A miss is printed rounded up to 0.1 mm, so one outside the tolerance never looks inside it. Its
   forward and upward parts are rounded to the nearest, and left out if that's 0.
 - Of equally near cockpits, the stem listed first wins, then unflipped, then the lower stack. Each
-  height is made from the fewest spacers. Two in one place always tie, and any others are compared to a
-  picometre. The old calculator settles its own ties.
-- Of posts whose misses print alike, the one clamped nearest the middle of the rails wins.
+  height is made from the fewest spacers, however many that is. Two cockpits in one place always tie,
+  and any others are compared to a picometre. The old calculator settles its own ties.
+- Of posts whose misses print alike, the one clamped nearest the middle of the rails wins, even if
+  it's at its very limit of depth.
 - Different parts may share a name. The report prints all that tells them apart.
 - A size of spacer may be on several lines of the truck's file. Their counts add up. Both columns list
-  sizes thickest first, and the versions differ in spacers only if the number of some size does.
+  sizes thickest first, and the versions differ in spacers if the number of some size does, even at one
+  height.
 - If stems are in stock but the steerer can't hold any, even with no spacers, the stem's cell reads
   `none fits`. With no stem in stock, it reads `none in stock`. The cells that depend on it are dashes.
 - A file is refused if it has an unknown field, a null, too many decimal places, a length over

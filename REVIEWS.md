@@ -1,5 +1,8 @@
 # Reviews
 
+Both bugs below have since been fixed, and so have questions 1, 2, 4 and 7. The owner settled the other
+questions as they stood, and NOTES.md has the rules.
+
 ## 2027-01-09, of 82ef674
 One bug was found: `--team` can take minutes. No wrong answer, panic or broken limit was seen.
 
