@@ -136,7 +136,8 @@ For one bike:
 - The new version uses only a stem, spacers and a post that are in stock.
 - It keeps within the frame's spacer limit, the frame's and the post's insertion limits, and the saddle's
   rails. Where the frame gives its steerer's length, the stem's top is at most 3.0 above the steerer's.
-- Where it doesn't, the length that's worked out for a setup is the shortest steerer that would hold it.
+- Where it doesn't, a steerer of up to 2,000 holds the setup exactly when it's at least as long as the
+  length that's worked out.
 - Its spacers add up exactly to its stated height.
 - If any setup that obeys those rules is a match, the new version finds a match. That covers every stem,
   either way up if it can flip, every handful of spacers, and every post, depth and slide in steps of 0.1 mm.
