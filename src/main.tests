@@ -143,25 +143,31 @@ test "any team that can be read gets a sheet" (bikes: team.Bikes, truck: Truck) 
   expect sheet.render(Plan.of(bikes, truck)).count("\nVerdict ") == bikes.size
 }
 
-// The cases that came with --team. Their sheets are in test/sheets.
+// What whole runs print is saved in test/reports for one bike, and in test/sheets for a team.
+const reports = embed "../test/reports/"
 const sheets = embed "../test/sheets/"
 
-fn add_operands(bikes: [(Rider, Frame)], truck: Truck) {
-  for at, bike in bikes {
-    Fs.files["rider{at}"] = json.encode(bike.0).into_bytes()
-    Fs.files["frame{at}"] = json.encode(bike.1).into_bytes()
+// Writes a file for each rider and frame and for the truck, and runs the program on them.
+fn run_on(
+  options: List<Text>,
+  bikes: [(Rider, Frame)],
+  truck: Truck = samples.example().truck,
+) -> u8 {
+  Env.arguments = options
+  for at, (rider, frame) in bikes {
+    Fs.files["rider{at}"] = json.encode(rider).into_bytes()
+    Fs.files["frame{at}"] = json.encode(frame).into_bytes()
     Env.arguments += ["rider{at}", "frame{at}"]
   }
 
   Fs.files["truck"] = json.encode(truck).into_bytes()
   Env.arguments.push("truck")
+  main()
 }
 
-fn expect_sheet(name: Str, exit_code: u8, bikes: [(Rider, Frame)], truck: Truck) {
-  Env.arguments = ["--team"]
-  add_operands(bikes, truck)
-  (_, expected) = sheets.first_where(file => file.0 == "{name}.txt") else panic("no such sheet")
-  expect main() == exit_code and Stdout.out == expected
+fn expect_printed(folder: [(Str, [u8])], name: Str) {
+  (_, saved) = folder.first_where(file => file.0 == "{name}.txt") else panic("no such file")
+  expect Stdout.out == saved
 }
 
 type Place = (Offset, Offset)
@@ -185,7 +191,8 @@ fn spare_56() -> Frame {
 fn one_post(name: Str) -> Post { Post { ..samples.post(name), count: 1 } }
 
 test "a team of one" {
-  expect_sheet("one_bike", 0, [(marta(), spare_54())], samples.example().truck)
+  expect run_on(["--team"], [(marta(), spare_54())]) == 0
+  expect_printed(sheets, "one_bike")
 }
 
 test "the first bike leaves its best stem to the second, and two lines of posts add up" {
@@ -195,10 +202,9 @@ test "the first bike leaves its best stem to the second, and two lines of posts 
     (rider_at("Ines Baro", (500.9, 591.3), 3, (-230.2, 736.8)), spare_56()),
   ]
 
-  expect_sheet("swapped_stems", 0, bikes, Truck {
-    ..samples.example().truck,
-    posts: copy posts[..],
-  })
+  truck = Truck { ..samples.example().truck, posts: copy posts[..] }
+  expect run_on(["--team"], bikes, truck) == 0
+  expect_printed(sheets, "swapped_stems")
 }
 
 test "the first bike takes five spacers, to leave the second its one" {
@@ -210,7 +216,8 @@ test "the first bike takes five spacers, to leave the second its one" {
     (rider_at("Ines Baro", (500.9, 591.3), 0.5, (-230.2, 736.8)), spare_56()),
   ]
 
-  expect_sheet("more_spacers", 0, bikes, truck)
+  expect run_on(["--team"], bikes, truck) == 0
+  expect_printed(sheets, "more_spacers")
 }
 
 test "bikes that lose their match to the sharing take what's left" {
@@ -222,7 +229,8 @@ test "bikes that lose their match to the sharing take what's left" {
     (rider_at("Lena Voss", (487.6, 562.7), 3), spare_54()),
   ]
 
-  expect_sheet("parts_run_out", 1, bikes, truck)
+  expect run_on(["--team"], bikes, truck) == 1
+  expect_printed(sheets, "parts_run_out")
 }
 
 test "a first bike whose steerer rules out a match chooses last" {
@@ -235,7 +243,8 @@ test "a first bike whose steerer rules out a match chooses last" {
     (rider_at("Lena Voss", (467.8, 606.3), 3), spare_54()),
   ]
 
-  expect_sheet("short_steerer", 1, bikes, truck)
+  expect run_on(["--team"], bikes, truck) == 1
+  expect_printed(sheets, "short_steerer")
 }
 
 test "eight bikes share a truck that can match seven" {
@@ -304,7 +313,8 @@ test "eight bikes share a truck that can match seven" {
     })
   }
 
-  expect_sheet("eight_bikes", 1, bikes, truck)
+  expect run_on(["--team"], bikes, truck) == 1
+  expect_printed(sheets, "eight_bikes")
 }
 
 test "eight bikes share thin shims and few middling spacers" {
@@ -330,18 +340,21 @@ test "eight bikes share thin shims and few middling spacers" {
     (502, 580),
   ]
   bikes = places.map(hands => (rider_at("Marta Oyen", hands, 1), spare_54()))
-  expect_sheet("thin_shims", 0, bikes, truck)
+  expect run_on(["--team"], bikes, truck) == 0
+  expect_printed(sheets, "thin_shims")
 }
 
 test "there's nothing to take from a truck with only spacers" {
   truck = Truck { stems: [], spacers: [spacers(10, 2)], posts: [] }
-  expect_sheet("empty_truck", 1, [(marta(), spare_54()), (marta(), spare_54())], truck)
+  expect run_on(["--team"], [(marta(), spare_54()), (marta(), spare_54())], truck) == 1
+  expect_printed(sheets, "empty_truck")
 }
 
 test "a post that went to another bike reads none left" {
   truck = Truck { ..samples.example().truck, posts: [one_post("Setback 350")] }
   bikes = [(rider_at("Marta Oyen", (489, 592), 0.5), spare_54()), (marta(), spare_54())]
-  expect_sheet("no_post_left", 1, bikes, truck)
+  expect run_on(["--team"], bikes, truck) == 1
+  expect_printed(sheets, "no_post_left")
 }
 
 test "none fits is only said of a part that wouldn't fit from the whole truck either" {
@@ -360,12 +373,14 @@ test "none fits is only said of a part that wouldn't fit from the whole truck ei
     (marta(), Frame { ..spare_54(), name: "Other 54" }),
   ]
 
-  expect_sheet("empty_cells", 1, bikes, truck)
+  expect run_on(["--team"], bikes, truck) == 1
+  expect_printed(sheets, "empty_cells")
 }
 
 test "a team's bike takes the first of two stems that put the hands in one place" {
   Job { rider, frame, truck } = samples.tied_stems_job()
-  expect_sheet("tied_stems", 0, [(rider, frame)], truck)
+  expect run_on(["--team"], [(rider, frame)], truck) == 0
+  expect_printed(sheets, "tied_stems")
 }
 
 test "a later bike's bad frame is named, and there's no sheet" {
@@ -374,48 +389,38 @@ test "a later bike's bad frame is named, and there's no sheet" {
   expect main() == 2 and Stdout.out == "" and Log.lines.any(line => line.contains("bent.json"))
 }
 
-// The cases that came with --whole-mm. What they print is in test/whole_mm.
-const whole_mm_outputs = embed "../test/whole_mm/"
-
-fn expect_output(name: Str, exit_code: u8, options: List<Text>, bikes: [(Rider, Frame)]) {
-  Env.arguments = options
-  add_operands(bikes, samples.example().truck)
-  (_, expected) =
-    whole_mm_outputs.first_where(file => file.0 == "{name}.txt") else panic("no such output")
-  expect main() == exit_code and Stdout.out == expected
-}
-
 fn seated_at(name: Str, saddle: Place) -> Rider { rider_at(name, (489, 592), 3, saddle) }
 fn ines() -> Rider { seated_at("Ines Roca", (-224.5, 710.6)) }
 
 test "--whole-mm rounds both columns, and measures the saddle there" {
-  expect_output("rounded", 0, ["--whole-mm"], [(ines(), spare_54())])
+  expect run_on(["--whole-mm"], [(ines(), spare_54())]) == 0
+  expect_printed(reports, "whole_mm_rounded")
 }
 
 test "without --whole-mm, the same saddle is set in tenths" {
-  expect_output("without_option", 0, [], [(ines(), spare_54())])
+  expect run_on([], [(ines(), spare_54())]) == 0
+  expect_printed(reports, "saddle_in_tenths")
 }
 
 test "162.5 in and 4.5 forward become 163.0 in and 4.0 forward" {
-  expect_output("halves", 0, ["--whole-mm"], [(seated_at("Tove Lind", (-185, 702.9)), spare_54())])
+  expect run_on(["--whole-mm"], [(seated_at("Tove Lind", (-185, 702.9)), spare_54())]) == 0
+  expect_printed(reports, "whole_mm_halves")
 }
 
 test "a slide that rounds to nothing reads centred" {
   ada = seated_at("Ada Brandt", (-220.5, 718.9))
-  expect_output("centred", 0, ["--whole-mm"], [(ada, spare_54())])
+  expect run_on(["--whole-mm"], [(ada, spare_54())]) == 0
+  expect_printed(reports, "whole_mm_centred")
 }
 
 test "a saddle that's no match is rounded too" {
-  expect_output("no_match", 1, ["--whole-mm"], [(seated_at("Lena Voss", (-238, 711)), spare_54())])
+  expect run_on(["--whole-mm"], [(seated_at("Lena Voss", (-238, 711)), spare_54())]) == 1
+  expect_printed(reports, "whole_mm_no_match")
 }
 
 test "where no post fits, --whole-mm leaves the cells alone" {
-  expect_output(
-    "no_post",
-    1,
-    ["--whole-mm"],
-    [(ines(), Frame { ..spare_54(), post_diameter: 30.9 })],
-  )
+  expect run_on(["--whole-mm"], [(ines(), Frame { ..spare_54(), post_diameter: 30.9 })]) == 1
+  expect_printed(reports, "whole_mm_no_post")
 }
 
 test "--whole-mm rounds every bike on a team's sheet" {
@@ -426,7 +431,8 @@ test "--whole-mm rounds every bike on a team's sheet" {
     (seated_at("Ada Brandt", (-213.4, 703)), spare_54()),
   ]
 
-  expect_output("team", 1, ["--team", "--whole-mm"], bikes)
+  expect run_on(["--team", "--whole-mm"], bikes) == 1
+  expect_printed(sheets, "whole_mm")
 }
 
 // The nearest whole millimetres would put this saddle 0.8 out.
@@ -438,11 +444,13 @@ fn tight_saddle(hands: Place) -> Rider {
 }
 
 test "versions that agree still do in whole millimetres" {
-  expect_output("agreed", 0, ["--whole-mm"], [(tight_saddle((498, 564)), spare_54())])
+  expect run_on(["--whole-mm"], [(tight_saddle((498, 564)), spare_54())]) == 0
+  expect_printed(reports, "whole_mm_agreed")
 }
 
 test "both saddles stay within tolerance though the hands miss" {
-  expect_output("hands_miss", 1, ["--whole-mm"], [(tight_saddle((520, 592)), spare_54())])
+  expect run_on(["--whole-mm"], [(tight_saddle((520, 592)), spare_54())]) == 1
+  expect_printed(reports, "whole_mm_hands_miss")
 }
 
 test "so does the saddle of a team's bike" {
@@ -451,7 +459,8 @@ test "so does the saddle of a team's bike" {
     (ines(), Frame { ..spare_54(), name: "Cut 54", steerer_length: 75 }),
   ]
 
-  expect_output("team_hands_miss", 1, ["--whole-mm", "--team"], bikes)
+  expect run_on(["--whole-mm", "--team"], bikes) == 1
+  expect_printed(sheets, "whole_mm_hands_miss")
 }
 
 test "any job that can be read keeps its exit code in whole millimetres" (job: Job) {
