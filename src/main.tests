@@ -470,3 +470,62 @@ test "any job that can be read keeps its exit code in whole millimetres" (job: J
   comparison.round_to_whole_mm()
   expect exit_for(comparison) == exit and report.render(comparison).contains("Verdict")
 }
+
+test "both versions flip a stem, and need no spacers" {
+  expect run_on([], [(rider_at("Marta Oyen", (478.5, 605.6), 3), spare_54())]) == 0
+  expect_printed(reports, "flipped_stem")
+}
+
+test "with every stem used up, only the seat is shown" {
+  var truck = samples.example().truck
+  for edit stem in truck.stems { stem.count = 0 }
+  expect run_on([], [(marta(), spare_54())], truck) == 1
+  expect_printed(reports, "no_stem_in_stock")
+}
+
+test "101.3 in and 12.7 back are at their limits, and become 102.0 in and 12.0 back" {
+  rider = Rider { ..seated_at("Marta Oyen", (-243.6, 755.3)), rail_travel: 12.7 }
+  var truck = samples.example().truck
+  truck.posts[1].min_insertion = 101.3
+  expect run_on(["--whole-mm"], [(rider, spare_54())], truck) == 0
+  expect_printed(reports, "whole_mm_at_limits")
+}
+
+test "a depth stays in tenths if its limits hold no whole millimetre" {
+  frame = Frame { ..spare_54(), min_insertion: 150.2, max_insertion: 150.8 }
+  expect run_on(["--whole-mm"], [(marta(), frame)]) == 0
+  expect_printed(reports, "whole_mm_no_whole_depth")
+}
+
+// Either stem, either way up, is 2.5 too low with no spacer and 2.5 too high with one.
+test "where everything ties, bikes take parts in the truck's order, unflipped and lowest" {
+  frame = Frame { ..spare_54(), name: "Upright 54", head_angle: 90, steerer_length: 60 }
+  bikes = ["Marta Oyen", "Ines Roca"].map(name => (rider_at(name, (486, 565.5), 2.5), frame))
+  stem = Stem { ..samples.stem("Alloy 100"), name: "Level A", angle: 0, count: 1 }
+  post = Post { ..one_post("Setback 350"), name: "Setback A" }
+  truck = Truck {
+    stems: [stem, Stem { ..stem, name: "Level B" }],
+    spacers: [spacers(5, 2)],
+    posts: [post, Post { ..post, name: "Setback B" }],
+  }
+
+  expect run_on(["--team"], bikes, truck) == 0
+  expect_printed(sheets, "tied_parts")
+}
+
+test "a bike with nothing left reads none left, whether or not it could have been a match" {
+  truck = Truck {
+    ..samples.example().truck,
+    stems: [samples.stem("Track 120")],
+    posts: [one_post("Setback 350")],
+  }
+
+  bikes = [
+    (rider_at("Lena Voss", (520, 592), 3), spare_54()),
+    (marta(), spare_54()),
+    (rider_at("Ines Roca", (489, 592), 3), spare_54()),
+  ]
+
+  expect run_on(["--team", "--whole-mm"], bikes, truck) == 1
+  expect_printed(sheets, "whole_mm_nothing_left")
+}
