@@ -1,6 +1,7 @@
 // The handfuls of spacers that make one height. Unlike a bike by itself, one of a team may have to
 // pass over the smallest, to leave another bike the spacers that it needs.
 import ./job { Length, Spacers, Thickness }
+import ./rules { height_in_tenths }
 
 // A size with this count is never used up.
 pub const endless = Int.max_value()
@@ -39,7 +40,7 @@ fn Hand.fill(
   enough: fn([Spacers]) -> Bool,
 ) -> Bool {
   if height == 0 { return most_pieces >= 0 and enough(@left) }
-  var within_reach = total_tenths(@left[from..])
+  var within_reach = height_in_tenths(@left[from..])
   for at in from..@left.size {
     Spacers { thickness, count: in_stock } = @left[at]
     if height.units > within_reach or height.units.ceil_div(thickness.units) > most_pieces { break }
@@ -87,9 +88,4 @@ fn fewest_to_complete(tenths: Int, thickness: Thickness, held: [Spacers]) -> Int
   }
 
   best
-}
-
-// A count has no upper limit, so the sum may not fit an Int.
-pub fn total_tenths(pile: [Spacers]) -> i128 {
-  pile.sum(size => i128(size.thickness.units) * size.count)
 }

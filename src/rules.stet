@@ -81,8 +81,7 @@ fn cockpit_fault(job: Job, cockpit: Cockpit) -> Fault? {
     }
   }
 
-  tenths = spacers.sum(size => i128(size.thickness.units) * size.count)
-  if tenths != spacer_height.units { return :spacers_misstated }
+  if height_in_tenths(spacers) != spacer_height.units { return :spacers_misstated }
   if spacer_height > job.frame.max_spacer_height { return :spacers_too_tall }
   if not steerer_holds(job.frame, stem, spacer_height) { return :stem_too_high }
   none
@@ -110,6 +109,13 @@ pub fn tally(spacers: [Spacers], thickness: Thickness) -> i128 {
   claim result == number_of(spacers, thickness)
 
   spacers.sum(size => i128(if size.thickness == thickness { size.count } else { 0 }))
+}
+
+// This may not fit an Int either.
+pub fn height_in_tenths(spacers: [Spacers]) -> i128 {
+  claim result == total_tenths(spacers)
+
+  spacers.sum(size => i128(size.thickness.units) * size.count)
 }
 
 pub fn seat_fault(job: Job, seat: Seat) -> Fault? {

@@ -4,6 +4,7 @@ import ./bike_set { BikeSet }
 import ./handfuls { endless }
 import ./job { Count, Length, Mm, Spacers }
 import ./row { Row }
+import ./rules { height_in_tenths }
 
 // One way to serve a bike: the part at this position in the supply, on this height of spacers.
 pub data Way { part: Int, height: Length }
@@ -33,7 +34,7 @@ pub fn choose(need: Need, others: [Need], supply: Supply) -> Choice? {
       Search.new(others, parts)
     })
 
-    tenths_left = handfuls.total_tenths(pile) - way.height.units
+    tenths_left = height_in_tenths(pile) - way.height.units
     if not search.row.might_serve(search.everyone, 0, tenths_left) { continue }
     spacers = handfuls.fewest(pile, way.height, left => search.can_serve_all(left)) else continue
     return Choice { way: at, spacers }
@@ -76,7 +77,7 @@ fn Search.can_serve(edit self, waiting: BikeSet, from: Int, pile: [Spacers]) -> 
   // Most states are solved at the first try, so easier ones are only asked about after that fails.
   // If one fails too, that stops the handfuls as a success would.
   var is_hopeless: Bool? = none
-  for move in @row.moves(waiting, from, untried, handfuls.total_tenths(pile)) {
+  for move in @row.moves(waiting, from, untried, height_in_tenths(pile)) {
     useful = pile.map(size => if @row.is_wasted(size.thickness, move) {
       Spacers { ..size, count: 0 }
     } else {
@@ -124,6 +125,6 @@ fn Search.fails_when_easier(edit self, waiting: BikeSet, from: Int, pile: [Space
 fn with_thinnest_merged(pile: [Spacers]) -> List<Spacers>? {
   [.., thin, thinnest] = pile else return none
   tenths = thin.thickness.units.gcd(thinnest.thickness.units)
-  count = Int(min(handfuls.total_tenths([thin, thinnest]) / tenths, endless))
+  count = Int(min(height_in_tenths([thin, thinnest]) / tenths, endless))
   pile[..pile.size - 2] + [Spacers { thickness: Mm.units(tenths), count }]
 }
