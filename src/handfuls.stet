@@ -3,15 +3,12 @@
 import ./job { Length, Spacers, Thickness }
 import ./rules { height_in_tenths }
 
-// A size with this count is never used up.
-pub const endless = Int.max_value()
-
-// Returns a handful of the fewest spacers, of those for which what's left of `pile` is `enough`. A
-// pile has each size once, thickest first. If a pile is enough, it has to stay so when one of its
-// spacers is swapped for thinner ones of the same height.
-pub fn fewest(pile: [Spacers], height: Length, enough: fn([Spacers]) -> Bool) -> List<Spacers>? {
-  var best = try first(pile, height, Int.max_value(), enough)
-  while first(pile, height, best.sum(size => size.count) - 1, enough) is some(smaller) {
+// Returns a handful of the fewest spacers, of those that `will_do`. `sizes` has each size once,
+// thickest first. If a handful will do, it has to stay so when several of its spacers are swapped
+// for one of the same height that's left.
+pub fn fewest(sizes: [Spacers], height: Length, will_do: fn([Spacers]) -> Bool) -> List<Spacers>? {
+  var best = try first(sizes, height, Int.max_value(), will_do)
+  while first(sizes, height, best.sum(size => size.count) - 1, will_do) is some(smaller) {
     best = smaller
   }
 
@@ -20,13 +17,13 @@ pub fn fewest(pile: [Spacers], height: Length, enough: fn([Spacers]) -> Bool) ->
 
 // Returns any such handful that has at most `most_pieces`.
 pub fn first(
-  pile: [Spacers],
+  sizes: [Spacers],
   height: Length,
   most_pieces: Int,
-  enough: fn([Spacers]) -> Bool,
+  will_do: fn([Spacers]) -> Bool,
 ) -> List<Spacers>? {
-  var hand = Hand { left: copy pile, held: [] }
-  if hand.fill(0, height, most_pieces, enough) { hand.held } else { none }
+  var hand = Hand { left: copy sizes, held: [] }
+  if hand.fill(0, height, most_pieces, will_do) { hand.held } else { none }
 }
 
 type Hand { left: List<Spacers>, held: List<Spacers> }
@@ -37,9 +34,9 @@ fn Hand.fill(
   from: Int,
   height: Length,
   most_pieces: Int,
-  enough: fn([Spacers]) -> Bool,
+  will_do: fn([Spacers]) -> Bool,
 ) -> Bool {
-  if height == 0 { return most_pieces >= 0 and enough(@left) }
+  if height == 0 { return most_pieces >= 0 and will_do(@held) }
   var within_reach = height_in_tenths(@left[from..])
   for at in from..@left.size {
     Spacers { thickness, count: in_stock } = @left[at]
@@ -50,9 +47,9 @@ fn Hand.fill(
     least = Int(max(height.units - within_reach, 1)).ceil_div(thickness.units)
     most = min(min(in_stock, height.units / thickness.units), @most_worth_taking(at))
     for count in reverse least..most + 1 {
-      if in_stock != endless { @left[at].count -= count }
+      @left[at].count -= count
       @held.push(Spacers { thickness, count })
-      if @fill(at + 1, height - thickness * count, most_pieces - count, enough) { return true }
+      if @fill(at + 1, height - thickness * count, most_pieces - count, will_do) { return true }
       @held.truncate(@held.size - 1)
       @left[at].count = in_stock
     }

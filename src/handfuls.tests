@@ -15,7 +15,7 @@ test "the thickest spacer isn't always among the fewest" {
 test "more spacers are taken if that leaves another bike its own" {
   pile = [spacers(10, 1), spacers(5, 1), spacers(3, 5)]
   expect fewest(pile, 15, _ => true) == [spacers(10, 1), spacers(5, 1)]
-  expect fewest(pile, 15, left => left[0].count == 1) == [spacers(3, 5)]
+  expect fewest(pile, 15, held => tally(held, 10) == 0) == [spacers(3, 5)]
 }
 
 type Step = Int where 1 <= it <= 3
@@ -24,6 +24,10 @@ type Tenths = Int where 0 <= it <= 24
 
 fn can_make(pile: [Spacers], tenths: Int) -> Bool {
   stacks.buildable(pile, Mm.units(tenths)).last()?.height.units == tenths
+}
+
+fn left_after(held: [Spacers], pile: [Spacers]) -> List<Spacers> {
+  pile.map(size => spacers(size.thickness, size.count - Int(tally(held, size.thickness))))
 }
 
 test "it agrees with trying every handful" (lines: [(Step, Few); 4], ours: Tenths, theirs: Tenths) {
@@ -42,11 +46,11 @@ test "it agrees with trying every handful" (lines: [(Step, Few); 4], ours: Tenth
     if can_make(left, theirs) { sizes.push(counts.sum()) }
   }
 
-  found = fewest(pile, Mm.units(ours), left => can_make(left, theirs))
+  found = fewest(pile, Mm.units(ours), held => can_make(left_after(held, pile), theirs))
   expect found.map(held => held.sum(size => size.count)) == sizes.min()
   if found is some(held) {
-    left = pile.map(size => spacers(size.thickness, size.count - Int(tally(held, size.thickness))))
-    expect held.sum(size => size.thickness.units * size.count) == ours and can_make(left, theirs)
+    expect held.sum(size => size.thickness.units * size.count) == ours
+    expect can_make(left_after(held, pile), theirs)
   }
 }
 
