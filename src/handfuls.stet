@@ -7,16 +7,21 @@ import ./rules { height_in_tenths }
 // thickest first. If a handful will do, it has to stay so when several of its spacers are swapped
 // for one of the same height that's left.
 pub fn fewest(sizes: [Spacers], height: Length, will_do: fn([Spacers]) -> Bool) -> List<Spacers>? {
-  var best = try first(sizes, height, Int.max_value(), will_do)
-  while first(sizes, height, best.sum(size => size.count) - 1, will_do) is some(smaller) {
+  var best = try first(sizes, height, will_do)
+  while first_of_at_most(sizes, height, best.sum(size => size.count) - 1, will_do)
+      is some(smaller) {
     best = smaller
   }
 
   best
 }
 
-// Returns any such handful that has at most `most_pieces`.
-pub fn first(
+// Returns any such handful, however many spacers it has.
+pub fn first(sizes: [Spacers], height: Length, will_do: fn([Spacers]) -> Bool) -> List<Spacers>? {
+  first_of_at_most(sizes, height, Int.max_value(), will_do)
+}
+
+fn first_of_at_most(
   sizes: [Spacers],
   height: Length,
   most_pieces: Int,
@@ -29,6 +34,9 @@ pub fn first(
 type Hand { left: List<Spacers>, held: List<Spacers> }
 
 // Adds `height` from the sizes at `from` and after. If it fails, it puts back all that it took.
+//
+// Shortcut: heights out of reach. A count is skipped if all the thinner spacers together couldn't
+// make up the rest, and a size if even it would need more than `most_pieces`.
 fn Hand.fill(
   edit self,
   from: Int,
@@ -42,11 +50,11 @@ fn Hand.fill(
     Spacers { thickness, count: in_stock } = @left[at]
     if height.units > within_reach or height.units.ceil_div(thickness.units) > most_pieces { break }
 
-    // The thinner sizes have to be able to make up the rest.
     within_reach -= i128(thickness.units) * in_stock
     least = Int(max(height.units - within_reach, 1)).ceil_div(thickness.units)
-    most = min(min(in_stock, height.units / thickness.units), @most_worth_taking(at))
-    for count in reverse least..most + 1 {
+    most = min(in_stock, height.units / thickness.units)
+    if least > most { continue }  // This saves asking most_worth_taking, which is slow.
+    for count in reverse least..min(most, @most_worth_taking(at)) + 1 {
       @left[at].count -= count
       @held.push(Spacers { thickness, count })
       if @fill(at + 1, height - thickness * count, most_pieces - count, will_do) { return true }
@@ -58,8 +66,8 @@ fn Hand.fill(
   false
 }
 
-// It's never worth holding several spacers that add up to one that's left. That one is fewer, and
-// the thin ones can do its job for another bike.
+// Shortcut: thin for thick. It's never worth holding several spacers that add up to one that's
+// left. That one is fewer, and the thin ones can do its job for another bike.
 fn Hand.most_worth_taking(self, at: Int) -> Int {
   var most = Int.max_value()
   for size in @left[..at] {

@@ -57,7 +57,7 @@ test "it agrees with trying every handful" (lines: [(Step, Few); 4], ours: Tenth
 test "thin spacers aren't tried in place of a thick one that's left" {
   var tried = 0
   pile = [spacers(10, 9), spacers(5, 9), spacers(3, 9), spacers(2, 9)]
-  found = first(pile, 20, Int.max_value(), _ => {
+  found = first(pile, 20, _ => {
     tried += 1
     false
   })

@@ -6,17 +6,21 @@ pub type Pile { bins: List<Bin> }  // each size once, thickest first
 
 pub Pile is Equal
 
-// Only an easier pile has a bin with no limit. It stays the same whatever is taken from it.
+// A bin with no limit stays the same whatever is taken from it.
 data Bin { thickness: Thickness, limit: Count? }
 
-// No handful can tell the largest count from no limit.
+// No team could use up the largest count, so from there on there's no limit.
+fn limit_of(count: i128) -> Count? {
+  if count < Int.max_value() { Int(count) } else { none }
+}
+
 fn Bin.spacers(self) -> Spacers {
   Spacers { thickness: @thickness, count: @limit else Int.max_value() }
 }
 
 // The spacers have each size once, in any order.
 pub fn Pile.of(spacers: [Spacers]) -> Pile {
-  bins = spacers.map(size => Bin { thickness: size.thickness, limit: size.count })
+  bins = spacers.map(size => Bin { thickness: size.thickness, limit: limit_of(size.count) })
   Pile { bins: bins.sorted_by(bin => -bin.thickness.units) }
 }
 
@@ -34,16 +38,11 @@ pub fn Pile.without(self, handful: [Spacers]) -> Pile {
 }
 
 // Slices the two thinnest sizes into one that divides both. The slices can make any height that
-// those could, but in only one way. If they're too many to count, they have no limit.
+// those could, but in only one way.
 pub fn Pile.with_thinnest_merged(self) -> Pile? {
   [.., thin, thinnest] = @bins else return none
   tenths = thin.thickness.units.gcd(thinnest.thickness.units)
-  limit = if thin.limit is none or thinnest.limit is none {
-    none
-  } else {
-    Count.of(height_in_tenths([thin.spacers(), thinnest.spacers()]) / tenths)
-  }
-
+  limit = limit_of(height_in_tenths([thin.spacers(), thinnest.spacers()]) / tenths)
   Pile { bins: @bins[..@bins.size - 2] + [Bin { thickness: Mm.units(tenths), limit }] }
 }
 

@@ -1,10 +1,25 @@
 // Whether several bikes can all be served from one supply. It's used once for the stems and their
 // spacers, and once for the posts, which need no spacers.
+//
+// The search gives the next piece of the row (row.stet) to a waiting bike, with a handful of
+// spacers (handfuls.stet) from the pile (pile.stet), and goes on with the other bikes. It would try
+// every such step, but for these shortcuts. Each one's comment begins "Shortcut:", and says why it
+// can't lose a match.
+//
+//   dead ends               Search.can_serve
+//   easier problems         Search.fails_when_easier
+//   plentiful parts         lay_out, in row.stet
+//   too few spacers in all  Row.might_serve
+//   twins                   Row.waits_for_twin
+//   repeated offers         is_repeat, in row.stet
+//   wasted spacers          Row.is_wasted
+//   heights out of reach    Hand.fill
+//   thin for thick          Hand.most_worth_taking
 import ./bike_set { BikeSet }
 import ./handfuls
 import ./job { Count, Length, Spacers }
 import ./pile { Pile }
-import ./row { Row }
+import ./row { Move, Row }
 import ./rules { height_in_tenths }
 
 // One way to serve a bike: the part at this position in the supply, on this height of spacers.
@@ -47,12 +62,18 @@ pub fn choose(need: Need, others: [Need], supply: Supply) -> Choice? {
   none
 }
 
+// The bikes that are still to be served, and the spacers that are left for them.
+data Problem { waiting: BikeSet, pile: Pile }
+
+fn Problem.after(self, move: Move, handful: [Spacers]) -> Problem {
+  Problem { waiting: @waiting.without(move.offer.bike), pile: @pile.without(handful) }
+}
+
 type Search {
   everyone: BikeSet,
   least_fussy_first: List<Int>,
   row: Row,
-  // the earliest piece that each failed from
-  dead_ends: Map<(BikeSet, Pile), Int> = Map(),
+  dead_ends: Map<Problem, Int> = Map(),  // the earliest piece that each has failed from
 }
 
 fn Search.new(needs: [Need], parts: [Count]) -> Search {
@@ -67,47 +88,77 @@ fn least_fussy_first(needs: [Need]) -> List<Int> {
   List.filled_by(needs.size, bike => bike).sorted_by(bike => -needs[bike].size)
 }
 
-fn Search.can_serve_all(edit self, pile: Pile) -> Bool { @can_serve(@everyone, 0, pile) }
+fn Search.can_serve_all(edit self, take pile: Pile) -> Bool {
+  @can_serve(Problem { waiting: @everyone, pile }, 0)
+}
 
-fn Search.can_serve(edit self, waiting: BikeSet, from: Int, pile: Pile) -> Bool {
-  if waiting.is_empty() { return true }
-  state = (waiting, copy pile)
-  untried = @dead_ends.get(state) else @row.size()
-
-  // Most states are solved at the first try, so easier ones are only asked about after that fails.
-  // If one fails too, that stops the handfuls as a success would.
-  var is_hopeless: Bool? = none
-  sizes = pile.spacers()
-  for move in @row.moves(waiting, from, untried, height_in_tenths(sizes)) {
-    useful = sizes.filter(size => not @row.is_wasted(size.thickness, move))
-    stopped_at = handfuls.first(useful, move.offer.height, Int.max_value(), handful => {
-      if @can_serve(waiting.without(move.offer.bike), move.piece + 1, pile.without(handful)) {
-        return true
-      }
-
-      is_hopeless = is_hopeless else @fails_when_easier(waiting, from, pile)
-      is_hopeless == true
-    })
-
-    if is_hopeless == true { break }
-    if stopped_at is not none { return true }
-  }
-
-  @dead_ends[state] = min(from, untried)
+// Whether the waiting bikes can all be served with the pieces at `from` and after.
+//
+// Shortcut: dead ends. If this problem has failed from some piece, no move with that piece or a
+// later one works, so only the pieces before it are left to try.
+fn Search.can_serve(edit self, take problem: Problem, from: Int) -> Bool {
+  if problem.waiting.is_empty() { return true }
+  until = @dead_ends.get(problem) else @row.size()
+  if from >= until { return false }
+  if @has_working_move(problem, from, until) { return true }
+  @dead_ends[problem] = from
   false
 }
 
-// A shortage is often of the thin sizes' total height, or of one or two sizes, and among a few
-// bikes. Leaving out the rest of the problem shows it without trying all that they could take.
-fn Search.fails_when_easier(edit self, waiting: BikeSet, from: Int, pile: Pile) -> Bool {
-  if pile.with_thinnest_merged() is some(merged) and not @can_serve(waiting, from, merged) {
-    return true
+// Most problems are solved by the first step that can be taken, so the easier ones are only asked
+// about once that has failed. It's a dead end by then, so meeting it again costs only a lookup.
+fn Search.has_working_move(edit self, problem: Problem, from: Int, until: Int) -> Bool {
+  sizes = problem.pile.spacers()
+  moves = @row.moves(problem.waiting, from, until, height_in_tenths(sizes))
+  for at, move in moves {
+    handful = handfuls.first(@useful(sizes, move), move.offer.height, _ => true) else continue
+    if @can_serve(problem.after(move, handful), move.piece + 1) { return true }
+    if @fails_when_easier(problem, from) { return false }
+    return moves[at..].any(next => @works(problem, next, @useful(sizes, next)))
   }
 
-  if @least_fussy_first.first_where(bike => waiting.has(bike)) is some(bike)
-      and not @can_serve(waiting.without(bike), from, pile) {
-    return true
-  }
+  false
+}
 
-  pile.with_commonest_unlimited() is some(more) and not @can_serve(waiting, from, more)
+fn Search.useful(self, sizes: [Spacers], move: Move) -> List<Spacers> {
+  sizes.filter(size => not @row.is_wasted(size.thickness, move))
+}
+
+// Whether a move, with some handful of these sizes, leaves enough for the other bikes.
+fn Search.works(edit self, problem: Problem, move: Move, sizes: List<Spacers>) -> Bool {
+  found = handfuls.first(sizes, move.offer.height, handful => {
+    @can_serve(problem.after(move, handful), move.piece + 1)
+  })
+
+  found is not none
+}
+
+// Shortcut: easier problems. Whatever solves a problem solves each of these too, so if one of them
+// fails, so does it. Each leaves out a part of the problem that may have no bearing on a shortage,
+// and so shows that shortage without trying all the ways of doing that part.
+fn Search.fails_when_easier(edit self, problem: Problem, from: Int) -> Bool {
+  @is_unsolvable(problem.with_thinnest_merged(), from)
+    or @is_unsolvable(problem.without_least_fussy(@least_fussy_first), from)
+    or @is_unsolvable(problem.with_commonest_unlimited(), from)
+}
+
+fn Search.is_unsolvable(edit self, take easier: Problem?, from: Int) -> Bool {
+  problem = easier else return false
+  not @can_serve(problem, from)
+}
+
+// This shows a shortage of the thin sizes' total height.
+fn Problem.with_thinnest_merged(self) -> Problem? {
+  Problem { waiting: @waiting, pile: try @pile.with_thinnest_merged() }
+}
+
+// This shows a shortage among a few fussy bikes.
+fn Problem.without_least_fussy(self, least_fussy_first: [Int]) -> Problem? {
+  bike = try least_fussy_first.first_where(one => @waiting.has(one))
+  Problem { waiting: @waiting.without(bike), pile: @pile }
+}
+
+// This shows a shortage of one or two scarce sizes.
+fn Problem.with_commonest_unlimited(self) -> Problem? {
+  Problem { waiting: @waiting, pile: try @pile.with_commonest_unlimited() }
 }
