@@ -2,6 +2,7 @@
 import printf
 import unicode
 import ./comparison { Comparison }
+import ./gaps { Gaps }
 import ./geometry { Miss, picometres_per_tenth }
 import ./job { Job, Mm, Post, Spacers, Stem, Thickness }
 import ./rules { number_of, tally, total_tenths }
@@ -26,9 +27,14 @@ pub data Column {
 
 pub fn render(comparison: Comparison) -> Text {
   Comparison { job, old_outcome, new_setup } = comparison
-  before = if old_outcome is :answered(answer) { column(job, answer.setup) } else { Column {} }
+  before = if old_outcome is :answered(answer) {
+    column_alone(job, answer.setup)
+  } else {
+    Column {}
+  }
+
   titles: List<Text> = ["", "Old calculator", "New geometry"]
-  grid = unicode.format_table([titles] + rows([before, column(job, new_setup)]), [])
+  grid = unicode.format_table([titles] + rows([before, column_alone(job, new_setup)]), [])
   "{heading(job)}\n{grid}\n{remarks(comparison)}" + steerer_warning(job, new_setup, "The new setup")
 }
 
@@ -65,15 +71,17 @@ pub fn heading(job: Job) -> Text {
     + " and {rider.saddle.tolerance} at the saddle.\n"
 }
 
-pub fn column(job: Job, setup: Setup) -> Column {
+// The column of a bike that has the truck to itself.
+fn column_alone(job: Job, setup: Setup) -> Column {
+  column(job, setup, Gaps.of(setup, alone: setup, whole: job.truck))
+}
+
+pub fn column(job: Job, setup: Setup, gaps: Gaps) -> Column {
   claim (result.verdict == "MATCH") == verdict.is_match(job, setup)
 
-  has_stems = job.truck.stems.any(stem => stem.count > 0)
-  var cells = Column {
-    stem: if has_stems { "none fits" } else { "none in stock" },
-    post: "none fits",
-  }
-
+  var cells = Column {}
+  if gaps.stem is some(reason) { cells.stem = reason.words }
+  if gaps.post is some(reason) { cells.post = reason.words }
   if setup.cockpit is some(cockpit) {
     cells.stem = describe_stem(cockpit.stem, cockpit.is_flipped)
     cells.stem_clamp = describe_clamp(cockpit.stem)

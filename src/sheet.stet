@@ -1,17 +1,17 @@
 // Prints a team's plan: each bike's setup, and then what to take from the truck.
 import printf
 import unicode
-import ./job { Job, Truck }
-import ./report { Column, describe_clamp, describe_limits, describe_size, describe_stem }
+import ./report { describe_clamp, describe_limits, describe_size, describe_stem }
 import ./stock { Line, Part }
-import ./team { Outcome, Plan }
+import ./team { Plan }
 
 pub fn render(plan: Plan) -> Text {
   var sheet = ""
   for at, outcome in plan.outcomes {
     sheet.add("{at + 1}. {report.heading(outcome.job)}")
-    sheet.add(unicode.format_table(report.rows([column(outcome, plan.truck)]), []))
-    if outcome.lost_to_sharing {
+    column = report.column(outcome.job, outcome.setup, outcome.gaps)
+    sheet.add(unicode.format_table(report.rows([column]), []))
+    if outcome.lost_match {
       sheet.add("With the truck to itself, this bike would be a match.\n")
     }
 
@@ -26,14 +26,6 @@ pub fn render(plan: Plan) -> Text {
   }
 
   "{sheet}\nMatches: {plan.matches()} of {plan.outcomes.size}.\n"
-}
-
-// An empty cell reads as it would with the whole truck, unless the sharing is why it's empty.
-fn column(outcome: Outcome, whole: Truck) -> Column {
-  var cells = report.column(Job { ..outcome.job, truck: whole }, outcome.setup)
-  if outcome.lost_stem { cells.stem = "none left" }
-  if outcome.lost_post { cells.post = "none left" }
-  cells
 }
 
 // The sort is stable, so stems and posts stay in the truck's order.

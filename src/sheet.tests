@@ -1,5 +1,5 @@
 import random
-import ./job { Frame, Mm, Stem, Target }
+import ./job { Frame, Job, Mm, Stem, Target, Truck }
 import ./samples { spacers }
 import ./team { Bike, Bikes }
 

@@ -1,4 +1,5 @@
 // Sets up several bikes from one truck.
+import ./gaps { Gaps }
 import ./job { Frame, Job, Rider, Truck }
 import ./rounding { has_same_parts }
 import ./rules { allows }
@@ -18,16 +19,11 @@ pub fn Bike.job(self, truck: Truck) -> Job { Job { rider: @rider, frame: @frame,
 pub data Outcome {
   job: Job,  // Its truck holds what was left when this bike's turn came.
   setup: Setup,
-  lost_to_sharing: Bool,    // It's no match, but would be one with the truck to itself.
-  lost_stem: Bool = false,  // It has none, but would have one with the truck to itself.
-  lost_post: Bool = false,  // likewise
+  gaps: Gaps = Gaps {},
+  lost_match: Bool = false,  // It's no match, but would be one with the truck to itself.
 }
 
-pub type Plan {
-  pub readonly truck: Truck,  // before anything was taken
-  pub readonly outcomes: List<Outcome>,
-  pub readonly to_take: List<Line>,
-}
+pub type Plan { pub readonly outcomes: List<Outcome>, pub readonly to_take: List<Line> }
 
 spec fn used(outcomes: [Outcome], part: Part) -> Int {
   outcomes.sum(outcome => in_setup(outcome.setup, part))
@@ -46,8 +42,7 @@ pub fn Plan.of(bikes: Bikes, truck: Truck) -> Plan {
   nothing = Setup { cockpit: none, seat: none }
   whole = Stock.of(truck)
   var left = copy whole
-  var outcomes =
-    bikes.map(bike => Outcome { job: bike.job(truck), setup: nothing, lost_to_sharing: false })
+  var outcomes = bikes.map(bike => Outcome { job: bike.job(truck), setup: nothing })
 
   matched = bikes_to_match(bikes, whole.truck())
   for at, bike in bikes {
@@ -64,7 +59,7 @@ pub fn Plan.of(bikes: Bikes, truck: Truck) -> Plan {
     }
 
     left.hand_out(setup)
-    outcomes[at] = Outcome { job, setup, lost_to_sharing: false }
+    outcomes[at] = Outcome { job, setup }
   }
 
   for at, bike in bikes {
@@ -75,21 +70,23 @@ pub fn Plan.of(bikes: Bikes, truck: Truck) -> Plan {
     left.hand_out(outcomes[at].setup)
   }
 
-  Plan { truck, outcomes, to_take: left.taken_since(whole) }
+  Plan { outcomes, to_take: left.taken_since(whole) }
 }
 
 // Sets up a bike that's left without a match.
 fn make_do(bike: Bike, left: Truck, whole: Truck) -> Outcome {
   claim result.job == bike.job(left) and allows(result.job, result.setup)
   claim search.is_nearest(result.job, result.setup)
-  claim result.lost_to_sharing != search.has_no_match(bike.job(whole))
+  claim result.lost_match != search.has_no_match(bike.job(whole))
 
   // A missing part is put down to the sharing, unless nothing in the whole truck could be fitted.
   claim if result.setup.cockpit is none {
-    result.lost_stem or search.has_no_cockpit(bike.job(whole))
+    result.gaps.stem == :none_left or search.has_no_cockpit(bike.job(whole))
   }
 
-  claim if result.setup.seat is none { result.lost_post or search.has_no_seat(bike.job(whole)) }
+  claim if result.setup.seat is none {
+    result.gaps.post == :none_left or search.has_no_seat(bike.job(whole))
+  }
 
   job = bike.job(left)
   setup = search.nearest_setup(job)
@@ -97,9 +94,8 @@ fn make_do(bike: Bike, left: Truck, whole: Truck) -> Outcome {
   Outcome {
     job,
     setup,
-    lost_to_sharing: is_match(bike.job(whole), alone),
-    lost_stem: setup.cockpit is none and alone.cockpit is not none,
-    lost_post: setup.seat is none and alone.seat is not none,
+    gaps: Gaps.of(setup, alone, whole),
+    lost_match: is_match(bike.job(whole), alone),
   }
 }
 
@@ -107,10 +103,7 @@ pub fn Plan.round_to_whole_mm(edit self) {
   claim @to_take == old @to_take and @outcomes.size == (old @outcomes).size
   claim every at, outcome in @outcomes {
     before = (old @outcomes)[at]
-    outcome.job == before.job
-      and outcome.lost_to_sharing == before.lost_to_sharing
-      and outcome.lost_stem == before.lost_stem
-      and outcome.lost_post == before.lost_post
+    outcome == Outcome { ..before, setup: outcome.setup }
       and has_same_parts(outcome.setup, before.setup)
       and (if allows(before.job, before.setup) { allows(outcome.job, outcome.setup) })
       and (if is_match(before.job, before.setup) { is_match(outcome.job, outcome.setup) })

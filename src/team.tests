@@ -29,7 +29,7 @@ test "an earlier bike's match outranks two later ones" {
 test "a bike that can't be a match takes nothing that a later match needs" {
   near = bike_with_hands(Target { ..fussy().rider.hands, tolerance: 0.1 })
   plan = Plan.of([near, fussy()], samples.example().truck)
-  expect verdicts(plan) == [false, true] and not plan.outcomes[0].lost_to_sharing
+  expect verdicts(plan) == [false, true] and not plan.outcomes[0].lost_match
 }
 
 test "every bike's saddle is rounded, match or not, and none leaves its tolerance" {
@@ -48,7 +48,7 @@ test "every bike's saddle is rounded, match or not, and none leaves its toleranc
     expect seat.insertion == insertion and seat.slide == slide
   }
 
-  expect verdicts(plan) == [true, true, false] and plan.outcomes[2].lost_to_sharing
+  expect verdicts(plan) == [true, true, false] and plan.outcomes[2].lost_match
 }
 
 // The rest is a model of the ticket's words. It shares no search with the code but today's.
@@ -165,17 +165,17 @@ fn expect_as_the_ticket_says(bikes: Bikes, truck: Truck) {
     best = every_match(bikes[at], left)
         .first_where(setup => can_all_match(later, without(left, setup)))
       else panic("a matched bike has a match")
-    Outcome { setup, lost_to_sharing, .. } = plan.outcomes[at]
+    Outcome { setup, lost_match, .. } = plan.outcomes[at]
     expect but_for_spacers(setup) == but_for_spacers(best) and pieces(setup) == pieces(best)
-    expect rules.fault_in(bikes[at].job(left), setup) is none and not lost_to_sharing
+    expect rules.fault_in(bikes[at].job(left), setup) is none and not lost_match
     left = without(left, setup)
   }
 
   for at, bike in bikes {
     if matched.has(at) { continue }
-    Outcome { job, setup, lost_to_sharing, .. } = plan.outcomes[at]
+    Outcome { job, setup, lost_match, .. } = plan.outcomes[at]
     expect job == bike.job(left) and setup == search.nearest_setup(job)
-    expect lost_to_sharing == can_all_match([bike], whole)
+    expect lost_match == can_all_match([bike], whole)
     left = without(left, setup)
   }
 
