@@ -42,7 +42,7 @@ pub fn render(comparison: Comparison) -> Text {
 pub fn steerer_warning(job: Job, setup: Setup, subject: Str) -> Text {
   if job.frame.steerer_length is not none { return "" }
   cockpit = setup.cockpit else return ""
-  needed = rules.steerer_needed(job.frame, cockpit)
+  needed = rules.steerer_needed(job.frame, cockpit.stem, cockpit.spacer_height)
   "The steerer wasn't checked. {subject} needs at least {needed} of it.\n"
 }
 

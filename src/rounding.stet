@@ -63,8 +63,9 @@ spec fn is_nearest_slide(job: Job, exact: Seat, slide: Offset) -> Bool {
 
 // The limits may be so close together that no whole depth lies between them.
 fn whole_depth(job: Job, seat: Seat) -> Length {
-  least = max(job.frame.min_insertion, seat.post.min_insertion).to_int(:ceiling)
-  most = min(job.frame.max_insertion, seat.post.max_insertion).to_int(:floor)
+  depths = rules.allowed_depths(job.frame, seat.post)
+  least = depths.least.to_int(:ceiling)
+  most = depths.most.to_int(:floor)
   if least > most { return seat.insertion }
   Mm(seat.insertion.to_int(:half_up).clamp(least, most))
 }

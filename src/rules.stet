@@ -1,5 +1,5 @@
 // What a setup has to obey before a mechanic may see it, whichever version proposed it.
-import ./job { Frame, Job, Length, Mm, Spacers, Stem, Thickness }
+import ./job { Frame, Job, Length, Mm, Post, Spacers, Stem, Thickness }
 import ./setup { Cockpit, Seat, Setup }
 
 pub spec fn number_of(spacers: [Spacers], thickness: Thickness) -> Int {
@@ -92,16 +92,20 @@ const top_cap_gap: Length = 3
 // If the frame doesn't give its steerer's length, it's left to the mechanic to check.
 pub fn steerer_holds(frame: Frame, stem: Stem, spacer_height: Length) -> Bool {
   steerer = frame.steerer_length else return true
-  frame.headset_cover + spacer_height + stem.clamp_height - steerer <= top_cap_gap
+  steerer >= steerer_needed(frame, stem, spacer_height)
 }
 
-pub fn steerer_needed(frame: Frame, cockpit: Cockpit) -> Mm {
+pub fn steerer_needed(frame: Frame, stem: Stem, spacer_height: Length) -> Mm {
   claim result >= 0
-  claim every length: Length {
-    is_on_steerer(Frame { ..frame, steerer_length: length }, cockpit) == (length >= result)
+  claim every cockpit: Cockpit {
+    if cockpit.stem == stem and cockpit.spacer_height == spacer_height {
+      every length: Length {
+        is_on_steerer(Frame { ..frame, steerer_length: length }, cockpit) == (length >= result)
+      }
+    }
   }
 
-  max(frame.headset_cover + cockpit.spacer_height + cockpit.stem.clamp_height - top_cap_gap, 0)
+  max(frame.headset_cover + spacer_height + stem.clamp_height - top_cap_gap, 0)
 }
 
 // A count has no upper limit, so the sum may not fit an Int.
@@ -118,14 +122,25 @@ pub fn height_in_tenths(spacers: [Spacers]) -> i128 {
   spacers.sum(size => i128(size.thickness.units) * size.count)
 }
 
+// The depths that both a frame and a post allow. There are none if `least` is above `most`.
+pub data Depths { least: Length, most: Length }
+
+pub fn allowed_depths(frame: Frame, post: Post) -> Depths {
+  Depths {
+    least: max(frame.min_insertion, post.min_insertion),
+    most: min(frame.max_insertion, post.max_insertion),
+  }
+}
+
 pub fn seat_fault(job: Job, seat: Seat) -> Fault? {
   claim (result is none) == allows_seat(job, seat)
 
   Seat { post, insertion, slide } = seat
   if post.count == 0 or not job.truck.posts.has(post) { return :post_not_in_stock }
   if post.diameter != job.frame.post_diameter { return :post_wrong_diameter }
-  if insertion < max(job.frame.min_insertion, post.min_insertion) { return :post_too_far_out }
-  if insertion > min(job.frame.max_insertion, post.max_insertion) { return :post_too_far_in }
+  depths = allowed_depths(job.frame, post)
+  if insertion < depths.least { return :post_too_far_out }
+  if insertion > depths.most { return :post_too_far_in }
   if slide.abs() > job.rider.rail_travel { return :saddle_off_rails }
   none
 }

@@ -181,10 +181,9 @@ fn nearest_with(job: Job, post: Post) -> Seat? {
   }
 
   if post.count == 0 or post.diameter != job.frame.post_diameter { return none }
-  least = max(job.frame.min_insertion, post.min_insertion)
-  most = min(job.frame.max_insertion, post.max_insertion)
+  depths = rules.allowed_depths(job.frame, post)
   var best: Seat? = none, best_squared: i128 = 0
-  for tenths in least.units..most.units + 1 {
+  for tenths in depths.least.units..depths.most.units + 1 {
     invariant if best is some(seat) { best_squared == saddle_miss(job, seat).squared() }
     invariant every other: Seat {
       if other.post == post
