@@ -1,10 +1,12 @@
 // The new version: tries the truck's parts on the frame, and keeps those that come nearest.
+part proofs/search
+
 import ./geometry { Miss, hands_miss, picometres_per_tenth, saddle_miss }
-import ./job { Job, Length, Mm, Offset, Post }
+import ./job { Job, Length, Mm, Offset, Post, Spacers, Stem, Truck }
 import ./rules { allows, allows_cockpit, allows_seat, steerer_holds }
 import ./setup { Cockpit, Seat, Setup }
 import ./stacks { Stack }
-import ./verdict { is_match }
+import ./verdict { is_match, tolerates }
 
 // No part moves both the hands and the saddle, so each half is chosen by itself.
 pub fn nearest_setup(job: Job) -> Setup {
@@ -20,8 +22,10 @@ pub fn nearest_setup(job: Job) -> Setup {
       found
     }
   } by {
-    if other.cockpit is some(theirs) and nearest.cockpit is some(ours) {
-      geometry.rounding_keeps_order(hands_miss(job, ours), hands_miss(job, theirs))
+    // Seats are compared by their printed misses, which a tolerance agrees with.
+    if other.seat is some(theirs) and nearest.seat is some(ours) {
+      verdict.agrees_with_printed_distance(job.rider.saddle, saddle_miss(job, theirs))
+      verdict.agrees_with_printed_distance(job.rider.saddle, saddle_miss(job, ours))
     }
   }
 
@@ -63,8 +67,102 @@ pub spec fn has_no_seat(job: Job) -> Bool {
   }
 }
 
-// A tie goes to the stem that's listed first, then to one that isn't flipped, then to a lower
-// stack.
+// A cockpit whose spacers are still to be picked. Its stem is a position in the truck's list.
+pub data StemPlacement { stem: Int, is_flipped: Bool, spacer_height: Length, squared_miss: i128 }
+
+pub fn StemPlacement.cockpit(self, truck: Truck, take spacers: List<Spacers>) -> Cockpit {
+  Cockpit {
+    stem: truck.stems[@stem],
+    is_flipped: @is_flipped,
+    spacer_height: @spacer_height,
+    spacers,
+  }
+}
+
+fn squared_hands_miss(job: Job, stem: Stem, is_flipped: Bool, spacer_height: Length) -> i128 {
+  geometry.hands_at(job.frame, stem, is_flipped, spacer_height).miss(job.rider.hands).squared()
+}
+
+// The nearest comes first. A tie goes to the stem that's listed first, then to one that isn't
+// flipped, then to a lower stack.
+fn StemPlacement.rank(self) -> (i128, Int, Bool, Int) {
+  (@squared_miss, @stem, @is_flipped, @spacer_height.units)
+}
+
+// Returns each way that the stem at `at` may be fitted on one of these stacks, if its squared miss
+// `is_wanted`. Listing every way for a whole truck would be slow, and could fill the memory.
+fn stem_placements(
+  job: Job,
+  at: Int,
+  choices: [Stack],
+  is_wanted: fn(i128) -> Bool,
+) -> List<StemPlacement> {
+  require 0 <= at < job.truck.stems.size
+  claim every placement in result { is_placed(job, placement, choices) }
+  claim every is_flipped: Bool {
+    every stack in choices {
+      if may_fit(job, job.truck.stems[at], is_flipped, stack)
+          and squared_hands_miss(job, job.truck.stems[at], is_flipped, stack.height) returns squared
+          and is_wanted(squared) {
+        any placement in result { placement.squared_miss == squared }
+      }
+    }
+  }
+
+  stem = job.truck.stems[at]
+  var placements = List<StemPlacement>()
+  for way, is_flipped in [false, true] {
+    invariant every flipped: Bool {
+      every stack in choices {
+        if (way == 2 or (way == 1 and not flipped))
+            and may_fit(job, stem, flipped, stack)
+            and squared_hands_miss(job, stem, flipped, stack.height) returns squared
+            and is_wanted(squared) {
+          any placement in placements { placement.squared_miss == squared }
+        }
+      }
+    }
+
+    if stem.count == 0 or (is_flipped and not stem.can_flip) { continue }
+    spec before = placements
+    for tried, stack in choices {
+      invariant every placement in placements { is_placed(job, placement, choices) }
+      invariant every placement in before { placements.has(placement) }
+      invariant every earlier in choices[..tried] {
+        if may_fit(job, stem, is_flipped, earlier)
+            and squared_hands_miss(job, stem, is_flipped, earlier.height) returns squared
+            and is_wanted(squared) {
+          any placement in placements { placement.squared_miss == squared }
+        }
+      }
+
+      if not steerer_holds(job.frame, stem, stack.height) { continue }
+      squared_miss = squared_hands_miss(job, stem, is_flipped, stack.height)
+      if not is_wanted(squared_miss) { continue }
+      placements.push(StemPlacement {
+        stem: at,
+        is_flipped,
+        spacer_height: stack.height,
+        squared_miss,
+      })
+    }
+  }
+
+  placements
+}
+
+// Returns all that put the hands within tolerance, best first.
+pub fn matching_cockpits(job: Job) -> List<StemPlacement> {
+  choices = stacks.buildable(job.truck.spacers, job.frame.max_spacer_height)
+  var matches = List<StemPlacement>()
+  for at in 0..job.truck.stems.size {
+    matches += stem_placements(job, at, choices, squared => tolerates(job.rider.hands, squared))
+  }
+
+  matches.sort_by(one => one.rank())
+  matches
+}
+
 fn nearest_cockpit(job: Job) -> Cockpit? {
   claim if result is some(cockpit) { allows_cockpit(job, cockpit) }
   claim every other: Cockpit {
@@ -88,60 +186,110 @@ fn nearest_cockpit(job: Job) -> Cockpit? {
     )
   }
 
-  var best: Cockpit? = none, best_squared: i128 = 0
-  for at, stem in job.truck.stems {
+  var best: StemPlacement? = none
+  for at in 0..job.truck.stems.size {
+    invariant if best is some(known) { is_placed(job, known, choices) }
+
     // Nothing that may be fitted with an earlier stem beats the best so far.
     invariant every other: Cockpit {
       if allows_cockpit(job, other)
           and job.truck.stems[..at].has(other.stem)
           and hands_miss(job, other) returns miss {
-        best is not none and best_squared <= miss.squared()
+        best is some(known) and known.squared_miss <= miss.squared()
       }
     }
 
-    if stem.count == 0 { continue }
-    for way, is_flipped in [false, true] {
-      invariant every other: Cockpit {
-        if allows_cockpit(job, other)
-            and (job.truck.stems[..at].has(other.stem)
-              or (other.stem == stem and (way == 2 or (way == 1 and not other.is_flipped))))
-            and hands_miss(job, other) returns miss {
-          best is not none and best_squared <= miss.squared()
-        }
+    to_beat = best?.squared_miss else i128.max_value()
+    rivals = stem_placements(job, at, choices, squared => squared <= to_beat)
+    prove every other: Cockpit {
+      if allows_cockpit(job, other)
+          and other.stem == job.truck.stems[at]
+          and hands_miss(job, other) returns miss
+          and miss.squared() <= to_beat {
+        any rival in rivals { rival.squared_miss == miss.squared() }
       }
-
-      if is_flipped and not stem.can_flip { continue }
-      spec had_one = best is not none
-      spec to_beat = best_squared
-      for tried, stack in choices {
-        invariant if best is some(cockpit) { best_squared == hands_miss(job, cockpit).squared() }
-        invariant if had_one { best is not none and best_squared <= to_beat }
-        invariant every earlier in choices[..tried] {
-          if steerer_holds(job.frame, stem, earlier.height) {
-            best is not none
-              and best_squared
-                <= geometry.hands_at(job.frame, stem, is_flipped, earlier.height)
-                  .miss(job.rider.hands)
-                  .squared()
+    } by {
+      if choices.first_where(one => one.height == other.spacer_height) is some(stack) {
+        prove may_fit(job, other.stem, other.is_flipped, stack)
+        prove squared_hands_miss(job, other.stem, other.is_flipped, stack.height) returns _
+        prove squared_hands_miss(job, other.stem, other.is_flipped, stack.height)
+          == hands_miss(job, other).squared()
+        prove choices.has(stack)
+        prove if other.is_flipped {
+          any rival in rivals {
+            rival.squared_miss == squared_hands_miss(job, other.stem, true, stack.height)
           }
         }
 
-        if not steerer_holds(job.frame, stem, stack.height) { continue }
-        hands = geometry.hands_at(job.frame, stem, is_flipped, stack.height)
-        squared = hands.miss(job.rider.hands).squared()
-        if best is none or squared < best_squared {
-          best = Cockpit { stem, is_flipped, spacer_height: stack.height, spacers: stack.spacers }
-          best_squared = squared
+        prove if not other.is_flipped {
+          any rival in rivals {
+            rival.squared_miss == squared_hands_miss(job, other.stem, false, stack.height)
+          }
         }
       }
     }
+
+    rival = rivals.min_by(one => one.rank()) else continue
+    if best is some(known) and known.rank() <= rival.rank() { continue }
+    best = rival
   }
 
-  best
+  chosen = try best
+  stack = choices.first_where(one => one.height == chosen.spacer_height)
+    else panic("a stem is placed on one of the stacks")
+  chosen.cockpit(job.truck, stack.spacers)
 }
 
-// Several posts can often reach the target. Of those whose misses print alike, this takes the one
-// that's clamped nearest the middle of the rails.
+// A seat whose post is a position in the truck's list.
+pub data PostPlacement { post: Int, insertion: Length, slide: Offset, miss: Miss }
+
+pub fn PostPlacement.seat(self, truck: Truck) -> Seat {
+  Seat { post: truck.posts[@post], insertion: @insertion, slide: @slide }
+}
+
+// Several posts can often reach the target. Of those whose misses print alike, the one that's
+// clamped nearest the middle of the rails comes first, and then the one that's listed first.
+fn PostPlacement.rank(self) -> (Int, Int, Int) {
+  (@miss.distance().units, @slide.units.abs(), @post)
+}
+
+// Returns the nearest setting of each post that may be fitted.
+fn post_placements(job: Job) -> List<PostPlacement> {
+  claim every placement in result { is_seated(job, placement) }
+  claim every other: Seat {
+    if allows_seat(job, other) and saddle_miss(job, other) returns miss {
+      any placement in result { placement.miss.squared() <= miss.squared() }
+    }
+  }
+
+  var placements = List<PostPlacement>()
+  for at, post in job.truck.posts {
+    invariant every placement in placements { is_seated(job, placement) }
+    invariant every other: Seat {
+      if allows_seat(job, other)
+          and job.truck.posts[..at].has(other.post)
+          and saddle_miss(job, other) returns miss {
+        any placement in placements { placement.miss.squared() <= miss.squared() }
+      }
+    }
+
+    seat = nearest_with(job, post) else continue
+    miss = saddle_miss(job, seat)
+    placement = PostPlacement { post: at, insertion: seat.insertion, slide: seat.slide, miss }
+    prove is_seated(job, placement)
+    placements.push(placement)
+  }
+
+  placements
+}
+
+// Returns those that put the saddle within tolerance, best first.
+pub fn matching_seats(job: Job) -> List<PostPlacement> {
+  post_placements(job)
+    .filter(one => tolerates(job.rider.saddle, one.miss.squared()))
+    .sorted_by(one => one.rank())
+}
+
 fn nearest_seat(job: Job) -> Seat? {
   claim if result is some(seat) { allows_seat(job, seat) }
   claim every other: Seat {
@@ -150,29 +298,24 @@ fn nearest_seat(job: Job) -> Seat? {
     }
   }
 
-  seats = job.truck.posts.filter_map(post => nearest_with(job, post))
-  prove every other: Seat {
-    if allows_seat(job, other) and saddle_miss(job, other) returns miss {
-      any seat in seats { saddle_miss(job, seat).distance() <= miss.distance() }
+  placements = post_placements(job)
+
+  // Depths are compared by their exact misses, and posts by their printed ones.
+  prove every placement in placements {
+    every miss: Miss {
+      if placement.miss.squared() <= miss.squared() { placement.miss.distance() <= miss.distance() }
     }
   } by {
-    if nearest_with(job, other.post) is some(seat) {
-      prove seats.has(seat)
-
-      // Depths are compared by their exact misses, and posts by their printed ones.
-      geometry.rounding_keeps_order(saddle_miss(job, seat), saddle_miss(job, other))
-    }
+    geometry.rounding_keeps_order(placement.miss, miss)
   }
 
-  seats.min_by(seat => seat_rank(job, seat))
-}
-
-fn seat_rank(job: Job, seat: Seat) -> (Int, Int) {
-  (saddle_miss(job, seat).distance().units, seat.slide.units.abs())
+  nearest = try placements.min_by(one => one.rank())
+  nearest.seat(job.truck)
 }
 
 // Tries each depth that both the post and the frame allow, a tenth of a millimetre apart.
 fn nearest_with(job: Job, post: Post) -> Seat? {
+  claim if result is some(seat) { seat.post == post }
   claim if result is some(seat) and job.truck.posts.has(post) { allows_seat(job, seat) }
   claim every other: Seat {
     if other.post == post and allows_seat(job, other) and saddle_miss(job, other) returns miss {
@@ -224,41 +367,4 @@ fn nearest_with(job: Job, post: Post) -> Seat? {
 fn nearest_slide(centred: Miss, rail_travel: Length) -> Offset {
   wanted = Mm.units((picometres_per_tenth / 2 - centred.forward).floor_div(picometres_per_tenth))
   wanted.clamp(-rail_travel, rail_travel)
-}
-
-// A cockpit whose spacers are still to be picked. Its stem is a position in the truck's list.
-pub data Placement { stem: Int, is_flipped: Bool, spacer_height: Length }
-
-// Returns all that put the hands within tolerance, ranked as nearest_cockpit ranks them.
-pub fn matching_cockpits(job: Job) -> List<Placement> {
-  choices = stacks.buildable(job.truck.spacers, job.frame.max_spacer_height)
-  var matches = List<(i128, Placement)>()
-  for at, stem in job.truck.stems {
-    for is_flipped in [false, true] {
-      if stem.count == 0 or (is_flipped and not stem.can_flip) { continue }
-      for stack in choices {
-        if not steerer_holds(job.frame, stem, stack.height) { continue }
-        miss = geometry.hands_at(job.frame, stem, is_flipped, stack.height).miss(job.rider.hands)
-        if miss.distance() > job.rider.hands.tolerance { continue }
-        matches.push(
-          (miss.squared(), Placement { stem: at, is_flipped, spacer_height: stack.height })
-        )
-      }
-    }
-  }
-
-  matches.sort_by(found => found.0)
-  matches.map(found => found.1)
-}
-
-// Returns the nearest seat with each post that puts the saddle within tolerance, ranked as
-// nearest_seat ranks them. Each comes with its post's position in the truck's list.
-pub fn matching_seats(job: Job) -> List<(Int, Seat)> {
-  var matches = List<(Int, Seat)>()
-  for at, post in job.truck.posts {
-    seat = nearest_with(job, post) else continue
-    if saddle_miss(job, seat).distance() <= job.rider.saddle.tolerance { matches.push((at, seat)) }
-  }
-
-  matches.sorted_by(found => seat_rank(job, found.1))
 }

@@ -156,7 +156,8 @@ test "the first of the matches is the nearest, if that's within tolerance" (
   }
 
   if seat is some(near) and saddle_miss(job, near).distance() <= job.rider.saddle.tolerance {
-    expect matching_seats(job)[0] == (job.truck.posts.find(near.post) else -1, near)
+    best = matching_seats(job)[0]
+    expect best.post == job.truck.posts.find(near.post) and best.seat(job.truck) == near
   } else {
     expect matching_seats(job).is_empty()
   }

@@ -3,8 +3,8 @@ import ./gaps { Gaps }
 import ./job { Frame, Job, Rider, Truck }
 import ./rounding { has_same_parts }
 import ./rules { allows }
-import ./search { Placement }
-import ./setup { Cockpit, Seat, Setup }
+import ./search { PostPlacement, StemPlacement }
+import ./setup { Setup }
 import ./sharing { Need, Supply, Way }
 import ./stock { Line, Part, Stock, in_setup, in_truck, listed }
 import ./verdict { is_match, is_saddle_within }
@@ -53,7 +53,7 @@ pub fn Plan.of(bikes: Bikes, truck: Truck) -> Plan {
 
     candidate = matched[at] else continue
     job = bike.job(left.truck())
-    setup = best_match(candidate, matched[at + 1..].filter_map(later => later), job.truck)
+    setup = best_match(candidate, matched[at + 1..], job.truck)
     if rules.fault_in(job, setup) is not none or not is_match(job, setup) {
       panic("the search only proposes matches that obey the rules")
     }
@@ -90,13 +90,9 @@ fn make_do(bike: Bike, left: Truck, whole: Truck) -> Outcome {
 
   job = bike.job(left)
   setup = search.nearest_setup(job)
-  alone = search.nearest_setup(bike.job(whole))
-  Outcome {
-    job,
-    setup,
-    gaps: Gaps.of(setup, alone, whole),
-    lost_match: is_match(bike.job(whole), alone),
-  }
+  job_alone = bike.job(whole)
+  alone = search.nearest_setup(job_alone)
+  Outcome { job, setup, gaps: Gaps.of(setup, alone, whole), lost_match: is_match(job_alone, alone) }
 }
 
 pub fn Plan.round_to_whole_mm(edit self) {
@@ -123,13 +119,13 @@ pub fn Plan.matches(self) -> Int {
 
 // All that would make one bike a match, best first. No part moves both the hands and the saddle, so
 // the two halves are shared out separately.
-data Candidate { cockpits: List<Placement>, seats: List<(Int, Seat)> }
+data Candidate { cockpits: List<StemPlacement>, seats: List<PostPlacement> }
 
 fn Candidate.cockpit_need(self) -> Need {
   @cockpits.map(cockpit => Way { part: cockpit.stem, height: cockpit.spacer_height })
 }
 
-fn Candidate.seat_need(self) -> Need { @seats.map(((post, _)) => Way { part: post, height: 0 }) }
+fn Candidate.seat_need(self) -> Need { @seats.map(seat => Way { part: seat.post, height: 0 }) }
 
 fn cockpit_supply(truck: Truck) -> Supply {
   Supply { parts: truck.stems.map(stem => stem.count), spacers: truck.spacers }
@@ -151,29 +147,30 @@ fn bikes_to_match(bikes: [Bike], truck: Truck) -> List<Candidate?> {
       seats: search.matching_seats(job),
     }
 
-    together = kept.filter_map(one => one) + [candidate]
-    is_possible = sharing.can_meet(together.map(one => one.seat_need()), seat_supply(truck))
-      and sharing.can_meet(together.map(one => one.cockpit_need()), cockpit_supply(truck))
-    kept.push(if is_possible { candidate } else { none })
+    kept.push(candidate)
+    is_possible = sharing.can_meet(kept.filter_map(one => one?.seat_need()), seat_supply(truck))
+      and sharing.can_meet(kept.filter_map(one => one?.cockpit_need()), cockpit_supply(truck))
+    if not is_possible { kept[kept.size - 1] = none }
   }
 
   kept
 }
 
 // Returns a bike's best match, of those that leave the later bikes theirs.
-fn best_match(ours: Candidate, later: [Candidate], left: Truck) -> Setup {
+fn best_match(ours: Candidate, later: [Candidate?], left: Truck) -> Setup {
   front = sharing.choose(
     ours.cockpit_need(),
-    later.map(one => one.cockpit_need()),
+    later.filter_map(one => one?.cockpit_need()),
     cockpit_supply(left),
   ) else panic("the earlier bikes left this one a cockpit")
-  back = sharing.choose(ours.seat_need(), later.map(one => one.seat_need()), seat_supply(left))
-    else panic("the earlier bikes left this one a seat")
+  back = sharing.choose(
+    ours.seat_need(),
+    later.filter_map(one => one?.seat_need()),
+    seat_supply(left),
+  ) else panic("the earlier bikes left this one a seat")
 
-  Placement { stem, is_flipped, spacer_height } = ours.cockpits[front.way]
-  (post, seat) = ours.seats[back.way]
   Setup {
-    cockpit: Cockpit { stem: left.stems[stem], is_flipped, spacer_height, spacers: front.spacers },
-    seat: Seat { ..seat, post: left.posts[post] },
+    cockpit: ours.cockpits[front.way].cockpit(left, front.spacers),
+    seat: ours.seats[back.way].seat(left),
   }
 }

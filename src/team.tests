@@ -2,6 +2,7 @@ import random { Rng }
 import ./geometry { hands_miss, saddle_miss }
 import ./job { Mm, Post, Spacers, Stem, Target }
 import ./samples { spacers }
+import ./setup { Cockpit }
 import ./stock { Part }
 
 fn bike_with_hands(hands: Target) -> Bike {

@@ -1,5 +1,5 @@
 // Whether a setup is the rider's position.
-import ./geometry { Point, hands_at, saddle_at }
+import ./geometry { Miss, Point, hands_at, picometres_per_tenth, saddle_at }
 import ./job { Job, Target }
 import ./setup { Seat, Setup }
 
@@ -11,7 +11,18 @@ spec fn is_within(point: Point, target: Target) -> Bool {
   forward * forward + up * up <= radius * radius
 }
 
-// It goes by the same distances that are printed, so the verdict and the numbers can't disagree.
+// The miss is in square picometres, as Miss.squared gives it.
+pub fn tolerates(target: Target, squared_miss: i128) -> Bool {
+  radius = i128(target.tolerance.units * picometres_per_tenth)
+  squared_miss <= radius * radius
+}
+
+pub proof fn agrees_with_printed_distance(target: Target, miss: Miss) {
+  claim tolerates(target, miss.squared()) == (miss.distance() <= target.tolerance)
+
+  geometry.rounding_keeps_limit(miss, target.tolerance)
+}
+
 pub fn is_match(job: Job, setup: Setup) -> Bool {
   claim result
     == (setup.cockpit is some(cockpit)
@@ -23,8 +34,7 @@ pub fn is_match(job: Job, setup: Setup) -> Bool {
       and is_within(saddle_at(job, seat.post, seat.insertion, seat.slide), job.rider.saddle))
 
   cockpit = setup.cockpit else return false
-  proof geometry.rounding_keeps_limit(geometry.hands_miss(job, cockpit), job.rider.hands.tolerance)
-  geometry.hands_miss(job, cockpit).distance() <= job.rider.hands.tolerance
+  tolerates(job.rider.hands, geometry.hands_miss(job, cockpit).squared())
     and is_saddle_within(job, setup.seat)
 }
 
@@ -34,6 +44,5 @@ pub fn is_saddle_within(job: Job, fitted: Seat?) -> Bool {
       and is_within(saddle_at(job, seat.post, seat.insertion, seat.slide), job.rider.saddle))
 
   seat = fitted else return false
-  proof geometry.rounding_keeps_limit(geometry.saddle_miss(job, seat), job.rider.saddle.tolerance)
-  geometry.saddle_miss(job, seat).distance() <= job.rider.saddle.tolerance
+  tolerates(job.rider.saddle, geometry.saddle_miss(job, seat).squared())
 }
