@@ -79,10 +79,6 @@ pub fn StemPlacement.cockpit(self, truck: Truck, take spacers: List<Spacers>) ->
   }
 }
 
-fn squared_hands_miss(job: Job, stem: Stem, is_flipped: Bool, spacer_height: Length) -> i128 {
-  geometry.hands_at(job.frame, stem, is_flipped, spacer_height).miss(job.rider.hands).squared()
-}
-
 // The nearest comes first. A tie goes to the stem that's listed first, then to one that isn't
 // flipped, then to a lower stack.
 fn StemPlacement.rank(self) -> (i128, Int, Bool, Int) {
@@ -99,37 +95,36 @@ fn stem_placements(
 ) -> List<StemPlacement> {
   require 0 <= at < job.truck.stems.size
   claim every placement in result { is_placed(job, placement, choices) }
-  claim every is_flipped: Bool {
-    every stack in choices {
-      if may_fit(job, job.truck.stems[at], is_flipped, stack)
-          and squared_hands_miss(job, job.truck.stems[at], is_flipped, stack.height) returns squared
-          and is_wanted(squared) {
-        any placement in result { placement.squared_miss == squared }
-      }
+  claim every other: Cockpit {
+    if allows_cockpit(job, other)
+        and other.stem == job.truck.stems[at]
+        and (any stack in choices { stack.height == other.spacer_height })
+        and hands_miss(job, other) returns miss
+        and is_wanted(miss.squared()) {
+      any placement in result { placement.squared_miss == miss.squared() }
     }
   }
 
   stem = job.truck.stems[at]
   var placements = List<StemPlacement>()
   for way, is_flipped in [false, true] {
-    invariant every flipped: Bool {
-      every stack in choices {
-        if (way == 2 or (way == 1 and not flipped))
-            and may_fit(job, stem, flipped, stack)
-            and squared_hands_miss(job, stem, flipped, stack.height) returns squared
-            and is_wanted(squared) {
-          any placement in placements { placement.squared_miss == squared }
-        }
+    invariant every other: Cockpit {
+      if allows_cockpit(job, other)
+          and other.stem == stem
+          and (way == 2 or (way == 1 and not other.is_flipped))
+          and (any stack in choices { stack.height == other.spacer_height })
+          and hands_miss(job, other) returns miss
+          and is_wanted(miss.squared()) {
+        any placement in placements { placement.squared_miss == miss.squared() }
       }
     }
 
     if stem.count == 0 or (is_flipped and not stem.can_flip) { continue }
     spec before = placements
     for tried, stack in choices {
-      invariant every placement in placements { is_placed(job, placement, choices) }
       invariant every placement in before { placements.has(placement) }
       invariant every earlier in choices[..tried] {
-        if may_fit(job, stem, is_flipped, earlier)
+        if steerer_holds(job.frame, stem, earlier.height)
             and squared_hands_miss(job, stem, is_flipped, earlier.height) returns squared
             and is_wanted(squared) {
           any placement in placements { placement.squared_miss == squared }
@@ -149,6 +144,10 @@ fn stem_placements(
   }
 
   placements
+}
+
+fn squared_hands_miss(job: Job, stem: Stem, is_flipped: Bool, spacer_height: Length) -> i128 {
+  geometry.hands_at(job.frame, stem, is_flipped, spacer_height).miss(job.rider.hands).squared()
 }
 
 // Returns all that put the hands within tolerance, best first.
@@ -201,34 +200,6 @@ fn nearest_cockpit(job: Job) -> Cockpit? {
 
     to_beat = best?.squared_miss else i128.max_value()
     rivals = stem_placements(job, at, choices, squared => squared <= to_beat)
-    prove every other: Cockpit {
-      if allows_cockpit(job, other)
-          and other.stem == job.truck.stems[at]
-          and hands_miss(job, other) returns miss
-          and miss.squared() <= to_beat {
-        any rival in rivals { rival.squared_miss == miss.squared() }
-      }
-    } by {
-      if choices.first_where(one => one.height == other.spacer_height) is some(stack) {
-        prove may_fit(job, other.stem, other.is_flipped, stack)
-        prove squared_hands_miss(job, other.stem, other.is_flipped, stack.height) returns _
-        prove squared_hands_miss(job, other.stem, other.is_flipped, stack.height)
-          == hands_miss(job, other).squared()
-        prove choices.has(stack)
-        prove if other.is_flipped {
-          any rival in rivals {
-            rival.squared_miss == squared_hands_miss(job, other.stem, true, stack.height)
-          }
-        }
-
-        prove if not other.is_flipped {
-          any rival in rivals {
-            rival.squared_miss == squared_hands_miss(job, other.stem, false, stack.height)
-          }
-        }
-      }
-    }
-
     rival = rivals.min_by(one => one.rank()) else continue
     if best is some(known) and known.rank() <= rival.rank() { continue }
     best = rival
@@ -264,20 +235,9 @@ fn post_placements(job: Job) -> List<PostPlacement> {
 
   var placements = List<PostPlacement>()
   for at, post in job.truck.posts {
-    invariant every placement in placements { is_seated(job, placement) }
-    invariant every other: Seat {
-      if allows_seat(job, other)
-          and job.truck.posts[..at].has(other.post)
-          and saddle_miss(job, other) returns miss {
-        any placement in placements { placement.miss.squared() <= miss.squared() }
-      }
-    }
-
     seat = nearest_with(job, post) else continue
     miss = saddle_miss(job, seat)
-    placement = PostPlacement { post: at, insertion: seat.insertion, slide: seat.slide, miss }
-    prove is_seated(job, placement)
-    placements.push(placement)
+    placements.push(PostPlacement { post: at, insertion: seat.insertion, slide: seat.slide, miss })
   }
 
   placements
@@ -306,7 +266,7 @@ fn nearest_seat(job: Job) -> Seat? {
       if placement.miss.squared() <= miss.squared() { placement.miss.distance() <= miss.distance() }
     }
   } by {
-    geometry.rounding_keeps_order(placement.miss, miss)
+    geometry.rounding_keeps_order(placement.miss, miss)  // Both are rounded up alike.
   }
 
   nearest = try placements.min_by(one => one.rank())

@@ -20,6 +20,7 @@ pub fn tolerates(target: Target, squared_miss: i128) -> Bool {
 pub proof fn agrees_with_printed_distance(target: Target, miss: Miss) {
   claim tolerates(target, miss.squared()) == (miss.distance() <= target.tolerance)
 
+  // A tolerance is a whole number of tenths, so rounding a miss up to one can't take it over.
   geometry.rounding_keeps_limit(miss, target.tolerance)
 }
 

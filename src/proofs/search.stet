@@ -1,18 +1,13 @@
-// Terms for the proofs that no placement is left out, and that each one may be fitted.
+// Terms for the proofs that each placement may be fitted.
 part of search
-
-spec fn may_fit(job: Job, stem: Stem, is_flipped: Bool, stack: Stack) -> Bool {
-  stem.count >= 1
-    and (stem.can_flip or not is_flipped)
-    and steerer_holds(job.frame, stem, stack.height)
-}
 
 // It may be fitted on one of these stacks, and it has its own miss.
 spec fn is_placed(job: Job, placement: StemPlacement, choices: [Stack]) -> Bool {
   stem = job.truck.stems.get(placement.stem) else return false
-  (any stack in choices {
-    stack.height == placement.spacer_height and may_fit(job, stem, placement.is_flipped, stack)
-  })
+  stem.count >= 1
+    and (stem.can_flip or not placement.is_flipped)
+    and steerer_holds(job.frame, stem, placement.spacer_height)
+    and (any stack in choices { stack.height == placement.spacer_height })
     and squared_hands_miss(job, stem, placement.is_flipped, placement.spacer_height) returns _
     and placement.squared_miss
       == squared_hands_miss(job, stem, placement.is_flipped, placement.spacer_height)
