@@ -1,6 +1,6 @@
 import glue
 import ./geometry { hands_miss }
-import ./samples { Variation }
+import ./samples { Variation, old_proposes }
 import ./setup { Cockpit }
 
 // Runs the real Python, and returns its answer and the new version's setup.
@@ -37,7 +37,7 @@ test "the two versions choose the same seat" (variation: Variation) {
 
 test "an old setup that breaks a rule is withheld" {
   setup = Setup { cockpit: Cockpit { ..samples.cockpit(), spacer_height: 29 }, seat: none }
-  OldCalculator.calculate.answer_next(:ok(Answer { setup, believed_hands_miss: 0.0 }))
+  old_proposes(setup, believed_hands_miss: 0.0)
   expect Comparison.of(samples.example()).old_outcome == :withheld(:spacers_misstated)
 }
 

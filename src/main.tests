@@ -2,11 +2,10 @@ import glue
 import sim
 import system { FakeDisk, FakeEnv, FakeLog, FakeStdout }
 import ./job { Degrees, Job, Length, Mm, Offset, Post, Stem, Target, TubeAngle }
-import ./old_calculator { Answer, OldCalculator }
-import ./samples { frame_json, rider_json, spacers, truck_json }
+import ./old_calculator { OldCalculator }
+import ./samples { frame_json, posts, rider_json, spacers, steerer_line, truck_json }
 
 const example_report: [u8] = embed "../examples/report.txt"
-const steerer_warning = "The steerer wasn't checked. The new setup needs at least 75.0 of it.\n"
 
 fn example_files() -> FakeDisk {
   var disk = FakeDisk.new()
@@ -16,39 +15,41 @@ fn example_files() -> FakeDisk {
   disk
 }
 
-with Env = FakeEnv.new(),
+fn example_arguments() -> FakeEnv {
+  var env = FakeEnv.new()
+  env.arguments = ["rider", "frame", "truck"]
+  env
+}
+
+// Each test runs the example, but for the arguments and the files that it changes.
+with Env = example_arguments(),
   Fs, Disk = example_files(),
   Log = FakeLog.new(),
   Stdout, Console = FakeStdout.new()
 
 test "a match exits with 0" {
-  Env.arguments = ["rider", "frame", "truck"]
   expect main() == 0 and Stdout.out == example_report and Log.lines.is_empty()
 }
 
 test "the nearest setup is still shown when it's no match, and exits with 1" {
-  Env.arguments = ["rider", "frame", "truck"]
   Fs.files["rider"] = rider_json.replace(`"tolerance": 3`, `"tolerance": 0.7`)
   expect main() == 1 and Stdout.out.contains("Track 120") and not Stdout.out.contains("MATCH")
 }
 
 test "a match with nothing to compare it with exits with 3" {
-  Env.arguments = ["rider", "frame", "truck"]
   OldCalculator.calculate.answer_next(:timed_out)
   expect main() == 3 and Stdout.out.contains("MATCH")
-  expect Stdout.out.ends_with("The old calculator failed: it took over a minute\n{steerer_warning}")
+  expect Stdout.out.ends_with("The old calculator failed: it took over a minute\n{steerer_line}\n")
 }
 
 test "a steerer that's just long enough only takes away the warning" {
-  Env.arguments = ["rider", "frame", "truck"]
   Fs.files["frame"] = samples.frame_json_with_steerer("75")
-  expect main() == 0 and Stdout.out == example_report.strip_suffix(steerer_warning)
+  expect main() == 0 and Stdout.out == example_report.strip_suffix("{steerer_line}\n")
 }
 
 // Without the top 2.5 mm of spacers, the hands miss by 3.1.
 test "an old setup that's off the steerer exits with 3, or with 1 if there's no match" {
   (tolerance, verdict_cell, code) = each(("3.1", "MATCH", 3), ("3", "no match", 1))
-  Env.arguments = ["rider", "frame", "truck"]
   Fs.files["rider"] = rider_json.replace(`"tolerance": 3`, "\"tolerance\": {tolerance}")
   Fs.files["frame"] = samples.frame_json_with_steerer("74.9")
   expect main() == code and Stdout.out.contains("27.5 = 2 x 10.0 + 1 x 5.0 + 1 x 2.5\n")
@@ -59,7 +60,6 @@ test "an old setup that's off the steerer exits with 3, or with 1 if there's no 
 }
 
 test "a steerer's length that can't be right exits with 2" {
-  Env.arguments = ["rider", "frame", "truck"]
   Fs.files["frame"] = samples.frame_json_with_steerer("-1")
   expect main() == 2 and Stdout.out == ""
   expect Log.lines.any(line => line.contains("steerer_length"))
@@ -81,7 +81,6 @@ test "however the Python fails, the new setup and its verdict are shown"
   }
 
   (tolerance, verdict_cell, code) = each(("3", "MATCH", 3), ("0.7", "no match", 1))
-  Env.arguments = ["rider", "frame", "truck"]
   Fs.files["rider"] = rider_json.replace(`"tolerance": 3`, "\"tolerance\": {tolerance}")
   expect main() == code and Stdout.out.contains("Track 120")
   expect Stdout.out.contains("{verdict_cell}\n\nThe old calculator failed: ")
@@ -93,7 +92,6 @@ test "a missing file or operand, or files in the wrong order, exit with 2" {
 }
 
 test "a misspelled field is refused, and its file is named" {
-  Env.arguments = ["rider", "frame", "truck"]
   Fs.files["truck"] = truck_json.replace("can_flip", "canflip")
   expect main() == 2 and Stdout.out == ""
   expect Log.lines.any(
@@ -188,28 +186,26 @@ fn spare_56() -> Frame {
   Frame { ..spare_54(), name: "Spare 56", reach: 392, stack: 555, head_angle: 73, seat_tube: 520 }
 }
 
-fn one_post(name: Str) -> Post { Post { ..samples.post(name), count: 1 } }
-
 test "a team of one" {
   expect run_on(["--team"], [(marta(), spare_54())]) == 0
   expect_printed(sheets, "one_bike")
 }
 
 test "the first bike leaves its best stem to the second, and two lines of posts add up" {
-  posts = [one_post("Setback 350"), one_post("Inline 350"), one_post("Setback 350")]
+  var truck = samples.example().truck
+  truck.posts = [posts("Setback 350", 1), posts("Inline 350", 1), posts("Setback 350", 1)]
   bikes = [
     (rider_at("Marta Oyen", (490.6, 572.3), 7), spare_54()),
     (rider_at("Ines Baro", (500.9, 591.3), 3, (-230.2, 736.8)), spare_56()),
   ]
 
-  truck = Truck { ..samples.example().truck, posts: copy posts[..] }
   expect run_on(["--team"], bikes, truck) == 0
   expect_printed(sheets, "swapped_stems")
 }
 
 test "the first bike takes five spacers, to leave the second its one" {
   var truck = samples.example().truck
-  truck.stems = [Stem { ..samples.stem("Track 120"), count: 2 }]
+  truck.stems = [samples.stems("Track 120", 2)]
   truck.spacers = [spacers(5, 1), spacers(10, 1), spacers(3, 5)]
   bikes = [
     (rider_at("Marta Oyen", (493.1, 577.1), 0.5), spare_54()),
@@ -222,7 +218,7 @@ test "the first bike takes five spacers, to leave the second its one" {
 
 test "bikes that lose their match to the sharing take what's left" {
   var truck = samples.example().truck
-  truck.posts = [one_post("Inline 350"), one_post("Setback 350")]
+  truck.posts = [posts("Inline 350", 1), posts("Setback 350", 1)]
   bikes = [
     (marta(), spare_54()),
     (rider_at("Ines Baro", (503.8, 581.8), 3, (-196.2, 743.7)), spare_56()),
@@ -236,7 +232,7 @@ test "bikes that lose their match to the sharing take what's left" {
 test "a first bike whose steerer rules out a match chooses last" {
   var truck = samples.example().truck
   offset = Post { ..samples.post("Inline 350"), name: "Offset 350", setback: 5, count: 2 }
-  truck.posts = [offset, one_post("Setback 350")]
+  truck.posts = [offset, posts("Setback 350", 1)]
   bikes = [
     (marta(), Frame { ..spare_54(), name: "Cut 54", steerer_length: 55 }),
     (rider_at("Ines Baro", (500.9, 591.3), 3, (-214.2, 736.8)), spare_56()),
@@ -351,7 +347,7 @@ test "there's nothing to take from a truck with only spacers" {
 }
 
 test "a post that went to another bike reads none left" {
-  truck = Truck { ..samples.example().truck, posts: [one_post("Setback 350")] }
+  truck = Truck { ..samples.example().truck, posts: [posts("Setback 350", 1)] }
   bikes = [(rider_at("Marta Oyen", (489, 592), 0.5), spare_54()), (marta(), spare_54())]
   expect run_on(["--team"], bikes, truck) == 1
   expect_printed(sheets, "no_post_left")
@@ -362,7 +358,7 @@ test "none fits is only said of a part that wouldn't fit from the whole truck ei
   truck = Truck {
     ..samples.example().truck,
     stems: [samples.stem("Track 120"), tall],
-    posts: [one_post("Setback 350")],
+    posts: [posts("Setback 350", 1)],
   }
 
   bikes = [
@@ -502,7 +498,7 @@ test "where everything ties, bikes take parts in the truck's order, unflipped an
   frame = Frame { ..spare_54(), name: "Upright 54", head_angle: 90, steerer_length: 60 }
   bikes = ["Marta Oyen", "Ines Roca"].map(name => (rider_at(name, (486, 565.5), 2.5), frame))
   stem = Stem { ..samples.stem("Alloy 100"), name: "Level A", angle: 0, count: 1 }
-  post = Post { ..one_post("Setback 350"), name: "Setback A" }
+  post = Post { ..posts("Setback 350", 1), name: "Setback A" }
   truck = Truck {
     stems: [stem, Stem { ..stem, name: "Level B" }],
     spacers: [spacers(5, 2)],
@@ -517,7 +513,7 @@ test "a bike with nothing left reads none left, whether or not it could have bee
   truck = Truck {
     ..samples.example().truck,
     stems: [samples.stem("Track 120")],
-    posts: [one_post("Setback 350")],
+    posts: [posts("Setback 350", 1)],
   }
 
   bikes = [

@@ -1,18 +1,10 @@
 import glue
 import ./job { Degrees, Rider, Target, Truck }
-import ./old_calculator { Answer, OldCalculator }
-import ./samples { Few, Fitting, Fork, Variation, spacers }
+import ./old_calculator { OldCalculator }
+import ./readback { expect_miss, length_in, read_cockpit, read_seat, read_spacers, remarks_in, row }
+import ./samples { Few, Fitting, Fork, Variation, old_proposes, spacers, steerer_line }
 
 fn report_on(job: Job) -> Text { render(Comparison.of(job)) }
-
-// The example's frame gives no steerer length, so a line about that follows the remarks.
-fn above_warning(report: Str) -> Str { report.cut_text("The steerer wasn't checked. ").0 }
-
-// Returns the old and the new version's cells in one row of a report.
-fn row(report: Str, label: Str) -> List<Text> {
-  line = report.lines().first_where(each_line => each_line.starts_with(label)) else panic("no row")
-  line.split_text("  ").filter(cell => not cell.is_blank())[1..].map(cell => "{cell.trim()}")
-}
 
 expect describe_miss(Miss { forward: 0, up: 0 }) == "0.0"
 expect describe_miss(Miss { forward: 49_999_999, up: -49_999_999 }) == "0.1"
@@ -27,8 +19,16 @@ test "the old calculator's belief doesn't make its setup a match" {
   report = report_on(samples.example())
   expect row(report, "Hands miss by") == ["10.5 (10.4 back, 0.7 low)", "0.8 (0.4 back, 0.6 low)"]
   expect row(report, "Verdict") == ["no match", "MATCH"]
-  expect report.contains("The versions differ in: stem.\n")
-  expect above_warning(report).ends_with("expects its hands to miss by 1.6.\n")
+  expect remarks_in(report) == ["The versions differ in: stem.", belief(1.6), steerer_line]
+}
+
+fn belief(miss: Mm) -> Text {
+  "The old calculator, with upright spacers, expects its hands to miss by {miss}."
+}
+
+fn expect_belief(report: Str, miss: Mm) {
+  [_, believed, warning] = remarks_in(report) else panic("there should be three remarks")
+  expect believed == belief(miss) and warning.starts_with("The steerer wasn't checked. ")
 }
 
 // With no spacers the two geometries agree, and these hands are 3.02 mm out.
@@ -38,7 +38,7 @@ test "a miss that the old calculator expects outside the tolerance doesn't look 
   job.rider.hands = Target { x: 490.6, y: 562.7, tolerance: 3 }
   report = report_on(job)
   expect row(report, "Hands miss by")[0] == "3.1 (3.0 back)"
-  expect above_warning(report).ends_with("expects its hands to miss by 3.1.\n")
+  expect_belief(report, 3.1)
 }
 
 test "the new version takes the first of two stems that put the hands in one place" {
@@ -60,8 +60,10 @@ test "a flipped stem is shown with the angle that it has on the bike" {
 
 // Returns the line that compares the versions, if the old calculator proposes `setup`.
 fn summary_against(job: Job, setup: Setup) -> Text {
-  OldCalculator.calculate.answer_next(:ok(Answer { setup, believed_hands_miss: none }))
-  above_warning(report_on(job)).lines().last() else panic("a report isn't empty")
+  old_proposes(setup)
+  [summary, warning] = remarks_in(report_on(job)) else panic("there should be two remarks")
+  expect warning == steerer_line
+  summary
 }
 
 test "the summary names each thing that differs, and nothing else" {
@@ -156,7 +158,7 @@ test "posts that share a name are told apart by their size" {
 
 // Returns the cells that tell a mechanic what to fit, if the old calculator proposes `setup`.
 fn instructions_for(job: Job, setup: Setup) -> List<Text> {
-  OldCalculator.calculate.answer_next(:ok(Answer { setup, believed_hands_miss: none }))
+  old_proposes(setup)
   report = report_on(job)
   expect row(report, "Verdict")[0] != "-"
   table_rows = report.cut_text("New geometry\n").1 else panic("the table has a heading")
@@ -247,10 +249,11 @@ test "nothing of a withheld setup is shown" {
     seat: none,
   }
 
-  OldCalculator.calculate.answer_next(:ok(Answer { setup, believed_hands_miss: 0.0 }))
+  old_proposes(setup, believed_hands_miss: 0.0)
   report = report_on(samples.example())
   expect not report.contains("Alloy 120") and row(report, "Verdict") == ["-", "MATCH"]
-  expect above_warning(report).ends_with("setup isn't shown, because its stem isn't in stock.\n")
+  expect remarks_in(report)
+    == ["The old calculator's setup isn't shown, because its stem isn't in stock.", steerer_line]
 }
 
 test "neither a name nor an error can add a line to the report" {
@@ -261,20 +264,13 @@ test "neither a name nor an error can add a line to the report" {
   expect report_on(job).lines().count(line => line.starts_with("Verdict")) == 1
 }
 
-fn length_in(text: Str) -> Mm { Mm.read(text.cut(' ').0) else panic("it should be a length") }
-
 test "the printed spacers add up, and the printed misses give the verdict" (variation: Variation) {
   job = variation.job()
   report = report_on(job)
   for version in 0..2 {
-    stack = row(report, "Spacers")[version]
-    if stack.cut_text(" = ") is (height, some(terms)) {
-      total = terms.split_text(" + ").sum(term => {
-        [count, "x", thickness] = term.words().list() else panic("a term is N x THICKNESS")
-        length_in(thickness) * (count.to_int() else panic("it should be a count"))
-      })
-
-      expect total == length_in(height)
+    if row(report, "Spacers")[version] != "-" {
+      (height, listed) = read_spacers(report, version)
+      expect listed.sum(size => size.thickness * size.count) == height
     }
 
     hands = row(report, "Hands miss by")[version]
@@ -287,7 +283,7 @@ test "the printed spacers add up, and the printed misses give the verdict" (vari
 fn expect_belief_as_measured(job: Job) {
   report = report_on(job)
   measured = length_in(row(report, "Hands miss by")[0])
-  expect above_warning(report).ends_with("expects its hands to miss by {measured}.\n")
+  expect_belief(report, measured)
 }
 
 test "with no spacers, the old calculator expects the miss that's measured" (variation: Variation) {
@@ -308,72 +304,6 @@ test "an expected miss that needs no rounding gets none" {
 
   job.rider.hands = Target { x: 486 + Mm.units(each(0..=30)), y: 563, tolerance: 3 }
   expect_belief_as_measured(job)
-}
-
-// These follow a report's words as a mechanic would, and use none of the code that printed them.
-fn read_cockpit(report: Str, version: Int, truck: Truck) -> Cockpit {
-  (name, some(size)) = row(report, "Stem")[version].cut_text(" (") else panic("a stem has a size")
-  stem = truck.stems.first_where(each_stem => each_stem.name == name) else panic("no such stem")
-  (is_flipped, angle) = match size.trim_suffix("°)").words().list() {
-    [_, "at", degrees] => (false, Degrees.read(degrees.trim_prefix("+")))
-    [_, "flipped", "to", degrees] => (true, Degrees.read(degrees.trim_prefix("+")))
-    else => panic("a stem is at an angle, or flipped to one")
-  }
-
-  expect length_in(size) == stem.length
-  expect angle == if is_flipped { -stem.angle } else { stem.angle }
-  clamp = row(report, "Stem clamp")[version]
-  expect length_in(clamp) == stem.clamp_height
-  expect clamp.ends_with(if stem.can_flip { "either way up" } else { "one way up" })
-
-  stack = row(report, "Spacers")[version]
-  if stack == "none" {
-    return Cockpit { stem, is_flipped, spacer_height: 0, spacers: [] }
-  }
-
-  (height, some(terms)) = stack.cut_text(" = ") else panic("spacers are HEIGHT = TERMS")
-  listed = terms.split_text(" + ").map(term => {
-    [count, "x", thickness] = term.words().list() else panic("a term is N x THICKNESS")
-    spacers(length_in(thickness), count.to_int() else panic("it should be a count"))
-  })
-
-  Cockpit { stem, is_flipped, spacer_height: length_in(height), spacers: listed }
-}
-
-fn read_seat(report: Str, version: Int, truck: Truck) -> Seat {
-  name = row(report, "Seat post")[version]
-  post = truck.posts.first_where(each_post => each_post.name == name) else panic("no such post")
-  expect row(report, "Post size")[version]
-    == "{post.diameter} x {post.length}, {post.setback} setback"
-  expect row(report, "Post's own limits")[version]
-    == "{post.min_insertion} to {post.max_insertion} deep"
-
-  [inside, "in,", outside, "showing"] = row(report, "Post depth")[version].words().list() else {
-    panic("a depth is how much is in, and how much is showing")
-  }
-
-  expect length_in(inside) + length_in(outside) == post.length
-  rails = row(report, "Saddle on rails")[version]
-  slide = toward(rails, "forward") - toward(rails, "back")
-  expect (slide == 0) == (rails == "centred")
-  Seat { post, insertion: length_in(inside), slide }
-}
-
-// Returns the length that comes before a direction in a cell, or 0 if the cell doesn't name it.
-fn toward(cell: Str, direction: Str) -> Mm {
-  words = cell.words().map(word => word.trim_chars(ascii_set("(,)")))
-  at = words.find(direction) else return 0
-  length = length_in(words[at - 1])
-  expect length > 0
-  length
-}
-
-fn expect_miss(cell: Str, miss: Miss) {
-  expect length_in(cell) == miss.distance()
-  forward = toward(cell, "forward") - toward(cell, "back")
-  up = toward(cell, "high") - toward(cell, "low")
-  expect (forward.units * 100_000_000 - miss.forward).abs() <= 50_000_000
-  expect (up.units * 100_000_000 - miss.up).abs() <= 50_000_000
 }
 
 // Takes the spacers one at a time, and puts each on the pile for its size.
@@ -412,7 +342,7 @@ test "following the printed instructions gives the setup that was measured" (fit
   var job = fitting.job()
   job.rider = Rider { ..samples.example().rider, rail_travel: job.rider.rail_travel }
   old_setup = fitting.setup()
-  OldCalculator.calculate.answer_next(:ok(Answer { setup: old_setup, believed_hands_miss: 0.0 }))
+  old_proposes(old_setup, believed_hands_miss: 0.0)
   comparison = Comparison.of(job)
   report = render(comparison)
   for version, setup in [old_setup, comparison.new_setup] {
@@ -536,22 +466,24 @@ fn report_in_whole_mm(job: Job) -> Text {
 // The new version's seat is 150.0 in and 9.0 back.
 test "in whole millimetres, the versions differ only if their printed settings do" {
   cases: List<(Mm, Mm, Str)> = [
-    (150.4, -9.5, "Both versions choose the same setup.\n"),
-    (150.5, -9, "The versions differ in: post depth.\n"),
-    (149.5, -8.5, "The versions differ in: saddle on rails.\n"),
+    (150.4, -9.5, "Both versions choose the same setup."),
+    (150.5, -9, "The versions differ in: post depth."),
+    (149.5, -8.5, "The versions differ in: saddle on rails."),
   ]
 
   (insertion, slide, summary) = each(cases)
   setup = Setup { cockpit: samples.cockpit(), seat: Seat { ..samples.seat(), insertion, slide } }
-  OldCalculator.calculate.answer_next(:ok(Answer { setup, believed_hands_miss: none }))
-  expect above_warning(report_in_whole_mm(samples.example())).ends_with(summary)
+  old_proposes(setup)
+  expect remarks_in(report_in_whole_mm(samples.example())) == [summary, steerer_line]
 }
 
 test "rounding doesn't excuse an old setup that breaks a rule" {
   setup = Setup { cockpit: none, seat: Seat { ..samples.seat(), insertion: 99.9 } }
-  OldCalculator.calculate.answer_next(:ok(Answer { setup, believed_hands_miss: none }))
-  expect above_warning(report_in_whole_mm(samples.example()))
-    .ends_with("because too little of its seat post is in the frame.\n")
+  old_proposes(setup)
+  expect remarks_in(report_in_whole_mm(samples.example())) == [
+    "The old calculator's setup isn't shown, because too little of its seat post is in the frame.",
+    steerer_line,
+  ]
 }
 
 test "rounding costs neither version its match" {
@@ -637,13 +569,11 @@ test "a new stem is shown only with its steerer checked, or with the least that 
   }
 
   broken = Setup { cockpit: none, seat: Seat { ..samples.seat(), insertion: 0 } }
-  OldCalculator.calculate.answer_next(
-    each(
-      :ok(Answer { setup: Setup { cockpit: none, seat: none }, believed_hands_miss: none }),
-      :ok(Answer { setup: broken, believed_hands_miss: none }),
-      :timed_out,
-    )
-  )
+  if each(none, Setup { cockpit: none, seat: none }, broken) is some(setup) {
+    old_proposes(setup)
+  } else {
+    OldCalculator.calculate.answer_next(:timed_out)
+  }
 
   report = report_on(job)
   if job.frame.steerer_length is not none or row(report, "Spacers")[1] == "-" {

@@ -1,10 +1,11 @@
-// The files in examples/, for every module's tests to start from.
+// The files in examples/, and other jobs and parts for every module's tests to start from.
 import json
-import ./geometry { Point }
+import ./geometry { Point, RawDistance }
 import ./job {
   Count, Degrees, Frame, Job, Mm, Post, Rider, Spacers, Stem, StemAngle, Target, Thickness, Truck,
   TubeAngle,
 }
+import ./old_calculator { Answer, OldCalculator }
 import ./rules
 import ./setup { Cockpit, Seat, Setup }
 
@@ -32,6 +33,8 @@ pub fn post(name: Str) -> Post {
   example().truck.posts.first_where(each_post => each_post.name == name) else panic("no such post")
 }
 
+pub fn stems(name: Str, count: Count) -> Stem { Stem { ..stem(name), count } }
+pub fn posts(name: Str, count: Count) -> Post { Post { ..post(name), count } }
 pub fn spacers(thickness: Thickness, count: Count) -> Spacers { Spacers { thickness, count } }
 
 // The setup that matches the example's rider.
@@ -46,6 +49,14 @@ pub fn cockpit() -> Cockpit {
 
 pub fn seat() -> Seat {
   Seat { post: post("Setback 350"), insertion: 150, slide: -9 }
+}
+
+// The example's frame gives no steerer length, so its report ends with this line.
+pub const steerer_line = "The steerer wasn't checked. The new setup needs at least 75.0 of it."
+
+// Makes this the old calculator's next answer.
+pub fn old_proposes(take setup: Setup, believed_hands_miss: RawDistance? = none) {
+  OldCalculator.calculate.answer_next(:ok(Answer { setup, believed_hands_miss }))
 }
 
 // On the frame's full 40 mm of spacers, this stem would suit these hands. But with the 8 mm cover,

@@ -1,7 +1,4 @@
-import ./samples { spacers }
-
-fn stems(name: Str, count: Count) -> Stem { Stem { ..samples.stem(name), count } }
-fn posts(name: Str, count: Count) -> Post { Post { ..samples.post(name), count } }
+import ./samples { posts, spacers, stems }
 
 test "alike lines add up, at the place of the first that's in stock" {
   truck = Truck {
