@@ -1,3 +1,14 @@
+// Whole runs of the program, by subject.
+//   Refused arguments and files
+//   One bike: the report and the exit code
+//   One bike: an old calculator that fails or breaks a rule
+//   A team: its size
+//   A team: who gets which parts
+//   A team: ties
+//   A team: empty cells
+//   Whole millimetres: the nearest
+//   Whole millimetres: the limits
+//   Whole millimetres: the saddle's tolerance
 import glue
 import sim
 import system { FakeDisk, FakeEnv, FakeLog, FakeStdout }
@@ -27,118 +38,8 @@ with Env = example_arguments(),
   Log = FakeLog.new(),
   Stdout, Console = FakeStdout.new()
 
-test "a match exits with 0" {
-  expect main() == 0 and Stdout.out == example_report and Log.lines.is_empty()
-}
-
-test "the nearest setup is still shown when it's no match, and exits with 1" {
-  Fs.files["rider"] = rider_json.replace(`"tolerance": 3`, `"tolerance": 0.7`)
-  expect main() == 1 and Stdout.out.contains("Track 120") and not Stdout.out.contains("MATCH")
-}
-
-test "a match with nothing to compare it with exits with 3" {
-  OldCalculator.calculate.answer_next(:timed_out)
-  expect main() == 3 and Stdout.out.contains("MATCH")
-  expect Stdout.out.ends_with("The old calculator failed: it took over a minute\n{steerer_line}\n")
-}
-
-test "a steerer that's just long enough only takes away the warning" {
-  Fs.files["frame"] = samples.frame_json_with_steerer("75")
-  expect main() == 0 and Stdout.out == example_report.strip_suffix("{steerer_line}\n")
-}
-
-// Without the top 2.5 mm of spacers, the hands miss by 3.1.
-test "an old setup that's off the steerer exits with 3, or with 1 if there's no match" {
-  (tolerance, verdict_cell, code) = each(("3.1", "MATCH", 3), ("3", "no match", 1))
-  Fs.files["rider"] = rider_json.replace(`"tolerance": 3`, "\"tolerance\": {tolerance}")
-  Fs.files["frame"] = samples.frame_json_with_steerer("74.9")
-  expect main() == code and Stdout.out.contains("27.5 = 2 x 10.0 + 1 x 5.0 + 1 x 2.5\n")
-  expect Stdout.out.ends_with(
-    "{verdict_cell}\n\nThe old calculator's setup isn't shown,"
-      + " because its stem is too high for the steerer.\n"
-  )
-}
-
-test "a steerer's length that can't be right exits with 2" {
-  Fs.files["frame"] = samples.frame_json_with_steerer("-1")
-  expect main() == 2 and Stdout.out == ""
-  expect Log.lines.any(line => line.contains("steerer_length"))
-}
-
-// The caller of a Python that has died gets a panic, and none of the port's answers.
-shared type DeadPython {}
-
-DeadPython is OldCalculator {
-  fn calculate(self, _job: Job) -> OldCalculator.calculate { panic("its process ended") }
-}
-
-test "however the Python fails, the new setup and its verdict are shown"
-    with OldCalculator = DeadPython {} {
-  sim.allow_panics(1)
-  error = glue.LibraryError { message: "division by zero" }
-  if each(false, true) {
-    OldCalculator.calculate.answer_next(each(:failed(error), :timed_out, :canceled, :malformed))
-  }
-
-  (tolerance, verdict_cell, code) = each(("3", "MATCH", 3), ("0.7", "no match", 1))
-  Fs.files["rider"] = rider_json.replace(`"tolerance": 3`, "\"tolerance\": {tolerance}")
-  expect main() == code and Stdout.out.contains("Track 120")
-  expect Stdout.out.contains("{verdict_cell}\n\nThe old calculator failed: ")
-}
-
-test "a missing file or operand, or files in the wrong order, exit with 2" {
-  Env.arguments = each(["rider", "frame", "van"], ["rider", "frame"], ["frame", "rider", "truck"])
-  expect main() == 2 and Stdout.out == ""
-}
-
-test "a misspelled field is refused, and its file is named" {
-  Fs.files["truck"] = truck_json.replace("can_flip", "canflip")
-  expect main() == 2 and Stdout.out == ""
-  expect Log.lines.any(
-    line => line.starts_with(`same-position: truck: "stems[0]": line 3: canflip`)
-  )
-}
-
-// The Python is left out, since it can need its whole minute for a 2 m stack of the thinnest shims.
-test "any job that can be read gets a report" (job: Job) {
-  OldCalculator.calculate.answer_next(:timed_out)
-  expect report.render(Comparison.of(job)).contains("Verdict")
-}
-
 fn team_of(bikes: Int) -> List<Text> {
   ["--team"] + List.filled_by(2 * bikes, at => Text(["rider", "frame"][at % 2])) + ["truck"]
-}
-
-test "a team has one to eight bikes, and the old calculator isn't run" {
-  bikes = each(1..=8)
-  Env.arguments = team_of(bikes)
-  expect main() == if bikes == 1 { 0 } else { 1 }
-  expect Stdout.out.ends_with("\n\nMatches: 1 of {bikes}.\n") and Log.lines.is_empty()
-  expect OldCalculator.calculate never called
-}
-
-test "no bikes, nine, a rider without a frame or a bad file exit with 2 and no sheet" {
-  (arguments, message) = each(
-    (team_of(0), "a rider and a frame for each bike"),
-    (["--team"], "a rider and a frame for each bike"),
-    (team_of(9), "at most eight"),
-    (["--team", "rider", "truck"], "a rider and a frame for each bike"),
-    (["--team", "rider", "frame", "rider", "truck"], "a rider and a frame for each bike"),
-    (["--team", "rider", "frame", "frame", "rider", "truck"], "frame: "),
-    (["--team", "rider", "frame", "van"], "van"),
-  )
-
-  Env.arguments = arguments
-  expect main() == 2 and Stdout.out == "" and Log.lines.any(line => line.contains(message))
-}
-
-test "without --team, a second bike is refused as before" {
-  Env.arguments = team_of(2)[1..].map(argument => argument)
-  expect main() == 2 and Log.lines.any(line => line.contains("too many arguments for RIDER"))
-}
-
-test "any team that can be read gets a sheet" (bikes: team.Bikes, truck: Truck) {
-  expect sheet.render(Plan.of(bikes, truck)).count("\nVerdict ") == bikes.size
 }
 
 // What whole runs print is saved in test/reports for one bike, and in test/sheets for a team.
@@ -186,10 +87,151 @@ fn spare_56() -> Frame {
   Frame { ..spare_54(), name: "Spare 56", reach: 392, stack: 555, head_angle: 73, seat_tube: 520 }
 }
 
+fn seated_at(name: Str, saddle: Place) -> Rider { rider_at(name, (489, 592), 3, saddle) }
+fn ines() -> Rider { seated_at("Ines Roca", (-224.5, 710.6)) }
+
+// ---- Refused arguments and files
+
+test "a missing file or operand, or files in the wrong order, exit with 2" {
+  Env.arguments = each(["rider", "frame", "van"], ["rider", "frame"], ["frame", "rider", "truck"])
+  expect main() == 2 and Stdout.out == ""
+}
+
+test "without --team, a second bike is refused as before" {
+  Env.arguments = team_of(2)[1..].map(argument => argument)
+  expect main() == 2 and Log.lines.any(line => line.contains("too many arguments for RIDER"))
+}
+
+test "no bikes, nine, a rider without a frame or a bad file exit with 2 and no sheet" {
+  (arguments, message) = each(
+    (team_of(0), "a rider and a frame for each bike"),
+    (["--team"], "a rider and a frame for each bike"),
+    (team_of(9), "at most eight"),
+    (["--team", "rider", "truck"], "a rider and a frame for each bike"),
+    (["--team", "rider", "frame", "rider", "truck"], "a rider and a frame for each bike"),
+    (["--team", "rider", "frame", "frame", "rider", "truck"], "frame: "),
+    (["--team", "rider", "frame", "van"], "van"),
+  )
+
+  Env.arguments = arguments
+  expect main() == 2 and Stdout.out == "" and Log.lines.any(line => line.contains(message))
+}
+
+test "a misspelled field is refused, and its file is named" {
+  Fs.files["truck"] = truck_json.replace("can_flip", "canflip")
+  expect main() == 2 and Stdout.out == ""
+  expect Log.lines.any(
+    line => line.starts_with(`same-position: truck: "stems[0]": line 3: canflip`)
+  )
+}
+
+test "a steerer's length that can't be right exits with 2" {
+  Fs.files["frame"] = samples.frame_json_with_steerer("-1")
+  expect main() == 2 and Stdout.out == ""
+  expect Log.lines.any(line => line.contains("steerer_length"))
+}
+
+test "a later bike's bad frame is named, and there's no sheet" {
+  Fs.files["bent.json"] = frame_json.replace("72.5", "95")
+  Env.arguments = ["--team", "rider", "frame", "rider", "bent.json", "truck"]
+  expect main() == 2 and Stdout.out == "" and Log.lines.any(line => line.contains("bent.json"))
+}
+
+// ---- One bike: the report and the exit code
+
+test "a match exits with 0" {
+  expect main() == 0 and Stdout.out == example_report and Log.lines.is_empty()
+}
+
+test "the nearest setup is still shown when it's no match, and exits with 1" {
+  Fs.files["rider"] = rider_json.replace(`"tolerance": 3`, `"tolerance": 0.7`)
+  expect main() == 1 and Stdout.out.contains("Track 120") and not Stdout.out.contains("MATCH")
+}
+
+test "both versions flip a stem, and need no spacers" {
+  expect run_on([], [(rider_at("Marta Oyen", (478.5, 605.6), 3), spare_54())]) == 0
+  expect_printed(reports, "flipped_stem")
+}
+
+test "with every stem used up, only the seat is shown" {
+  var truck = samples.example().truck
+  for edit stem in truck.stems { stem.count = 0 }
+  expect run_on([], [(marta(), spare_54())], truck) == 1
+  expect_printed(reports, "no_stem_in_stock")
+}
+
+test "a steerer that's just long enough only takes away the warning" {
+  Fs.files["frame"] = samples.frame_json_with_steerer("75")
+  expect main() == 0 and Stdout.out == example_report.strip_suffix("{steerer_line}\n")
+}
+
+// The Python is left out, since it can need its whole minute for a 2 m stack of the thinnest shims.
+test "any job that can be read gets a report" (job: Job) {
+  OldCalculator.calculate.answer_next(:timed_out)
+  expect report.render(Comparison.of(job)).contains("Verdict")
+}
+
+// ---- One bike: an old calculator that fails or breaks a rule
+
+test "a match with nothing to compare it with exits with 3" {
+  OldCalculator.calculate.answer_next(:timed_out)
+  expect main() == 3 and Stdout.out.contains("MATCH")
+  expect Stdout.out.ends_with("The old calculator failed: it took over a minute\n{steerer_line}\n")
+}
+
+// Without the top 2.5 mm of spacers, the hands miss by 3.1.
+test "an old setup that's off the steerer exits with 3, or with 1 if there's no match" {
+  (tolerance, verdict_cell, code) = each(("3.1", "MATCH", 3), ("3", "no match", 1))
+  Fs.files["rider"] = rider_json.replace(`"tolerance": 3`, "\"tolerance\": {tolerance}")
+  Fs.files["frame"] = samples.frame_json_with_steerer("74.9")
+  expect main() == code and Stdout.out.contains("27.5 = 2 x 10.0 + 1 x 5.0 + 1 x 2.5\n")
+  expect Stdout.out.ends_with(
+    "{verdict_cell}\n\nThe old calculator's setup isn't shown,"
+      + " because its stem is too high for the steerer.\n"
+  )
+}
+
+// The caller of a Python that has died gets a panic, and none of the port's answers.
+shared type DeadPython {}
+
+DeadPython is OldCalculator {
+  fn calculate(self, _job: Job) -> OldCalculator.calculate { panic("its process ended") }
+}
+
+test "however the Python fails, the new setup and its verdict are shown"
+    with OldCalculator = DeadPython {} {
+  sim.allow_panics(1)
+  error = glue.LibraryError { message: "division by zero" }
+  if each(false, true) {
+    OldCalculator.calculate.answer_next(each(:failed(error), :timed_out, :canceled, :malformed))
+  }
+
+  (tolerance, verdict_cell, code) = each(("3", "MATCH", 3), ("0.7", "no match", 1))
+  Fs.files["rider"] = rider_json.replace(`"tolerance": 3`, "\"tolerance\": {tolerance}")
+  expect main() == code and Stdout.out.contains("Track 120")
+  expect Stdout.out.contains("{verdict_cell}\n\nThe old calculator failed: ")
+}
+
+// ---- A team: its size
+
 test "a team of one" {
   expect run_on(["--team"], [(marta(), spare_54())]) == 0
   expect_printed(sheets, "one_bike")
 }
+
+test "a team has one to eight bikes, and the old calculator isn't run" {
+  bikes = each(1..=8)
+  Env.arguments = team_of(bikes)
+  expect main() == if bikes == 1 { 0 } else { 1 }
+  expect Stdout.out.ends_with("\n\nMatches: 1 of {bikes}.\n") and Log.lines.is_empty()
+  expect OldCalculator.calculate never called
+}
+
+test "any team that can be read gets a sheet" (bikes: team.Bikes, truck: Truck) {
+  expect sheet.render(Plan.of(bikes, truck)).count("\nVerdict ") == bikes.size
+}
+
+// ---- A team: who gets which parts
 
 test "the first bike leaves its best stem to the second, and two lines of posts add up" {
   var truck = samples.example().truck
@@ -340,6 +382,32 @@ test "eight bikes share thin shims and few middling spacers" {
   expect_printed(sheets, "thin_shims")
 }
 
+// ---- A team: ties
+
+test "a team's bike takes the first of two stems that put the hands in one place" {
+  Job { rider, frame, truck } = samples.tied_stems_job()
+  expect run_on(["--team"], [(rider, frame)], truck) == 0
+  expect_printed(sheets, "tied_stems")
+}
+
+// Either stem, either way up, is 2.5 too low with no spacer and 2.5 too high with one.
+test "where everything ties, bikes take parts in the truck's order, unflipped and lowest" {
+  frame = Frame { ..spare_54(), name: "Upright 54", head_angle: 90, steerer_length: 60 }
+  bikes = ["Marta Oyen", "Ines Roca"].map(name => (rider_at(name, (486, 565.5), 2.5), frame))
+  stem = Stem { ..samples.stem("Alloy 100"), name: "Level A", angle: 0, count: 1 }
+  post = Post { ..posts("Setback 350", 1), name: "Setback A" }
+  truck = Truck {
+    stems: [stem, Stem { ..stem, name: "Level B" }],
+    spacers: [spacers(5, 2)],
+    posts: [post, Post { ..post, name: "Setback B" }],
+  }
+
+  expect run_on(["--team"], bikes, truck) == 0
+  expect_printed(sheets, "tied_parts")
+}
+
+// ---- A team: empty cells
+
 test "there's nothing to take from a truck with only spacers" {
   truck = Truck { stems: [], spacers: [spacers(10, 2)], posts: [] }
   expect run_on(["--team"], [(marta(), spare_54()), (marta(), spare_54())], truck) == 1
@@ -373,20 +441,24 @@ test "none fits is only said of a part that wouldn't fit from the whole truck ei
   expect_printed(sheets, "empty_cells")
 }
 
-test "a team's bike takes the first of two stems that put the hands in one place" {
-  Job { rider, frame, truck } = samples.tied_stems_job()
-  expect run_on(["--team"], [(rider, frame)], truck) == 0
-  expect_printed(sheets, "tied_stems")
+test "a bike with nothing left reads none left, whether or not it could have been a match" {
+  truck = Truck {
+    ..samples.example().truck,
+    stems: [samples.stem("Track 120")],
+    posts: [posts("Setback 350", 1)],
+  }
+
+  bikes = [
+    (rider_at("Lena Voss", (520, 592), 3), spare_54()),
+    (marta(), spare_54()),
+    (rider_at("Ines Roca", (489, 592), 3), spare_54()),
+  ]
+
+  expect run_on(["--team", "--whole-mm"], bikes, truck) == 1
+  expect_printed(sheets, "whole_mm_nothing_left")
 }
 
-test "a later bike's bad frame is named, and there's no sheet" {
-  Fs.files["bent.json"] = frame_json.replace("72.5", "95")
-  Env.arguments = ["--team", "rider", "frame", "rider", "bent.json", "truck"]
-  expect main() == 2 and Stdout.out == "" and Log.lines.any(line => line.contains("bent.json"))
-}
-
-fn seated_at(name: Str, saddle: Place) -> Rider { rider_at(name, (489, 592), 3, saddle) }
-fn ines() -> Rider { seated_at("Ines Roca", (-224.5, 710.6)) }
+// ---- Whole millimetres: the nearest
 
 test "--whole-mm rounds both columns, and measures the saddle there" {
   expect run_on(["--whole-mm"], [(ines(), spare_54())]) == 0
@@ -431,6 +503,24 @@ test "--whole-mm rounds every bike on a team's sheet" {
   expect_printed(sheets, "whole_mm")
 }
 
+// ---- Whole millimetres: the limits
+
+test "101.3 in and 12.7 back are at their limits, and become 102.0 in and 12.0 back" {
+  rider = Rider { ..seated_at("Marta Oyen", (-243.6, 755.3)), rail_travel: 12.7 }
+  var truck = samples.example().truck
+  truck.posts[1].min_insertion = 101.3
+  expect run_on(["--whole-mm"], [(rider, spare_54())], truck) == 0
+  expect_printed(reports, "whole_mm_at_limits")
+}
+
+test "a depth stays in tenths if its limits hold no whole millimetre" {
+  frame = Frame { ..spare_54(), min_insertion: 150.2, max_insertion: 150.8 }
+  expect run_on(["--whole-mm"], [(marta(), frame)]) == 0
+  expect_printed(reports, "whole_mm_no_whole_depth")
+}
+
+// ---- Whole millimetres: the saddle's tolerance
+
 // The nearest whole millimetres would put this saddle 0.8 out.
 fn tight_saddle(hands: Place) -> Rider {
   Rider {
@@ -465,63 +555,4 @@ test "any job that can be read keeps its exit code in whole millimetres" (job: J
   exit = exit_for(comparison)
   comparison.round_to_whole_mm()
   expect exit_for(comparison) == exit and report.render(comparison).contains("Verdict")
-}
-
-test "both versions flip a stem, and need no spacers" {
-  expect run_on([], [(rider_at("Marta Oyen", (478.5, 605.6), 3), spare_54())]) == 0
-  expect_printed(reports, "flipped_stem")
-}
-
-test "with every stem used up, only the seat is shown" {
-  var truck = samples.example().truck
-  for edit stem in truck.stems { stem.count = 0 }
-  expect run_on([], [(marta(), spare_54())], truck) == 1
-  expect_printed(reports, "no_stem_in_stock")
-}
-
-test "101.3 in and 12.7 back are at their limits, and become 102.0 in and 12.0 back" {
-  rider = Rider { ..seated_at("Marta Oyen", (-243.6, 755.3)), rail_travel: 12.7 }
-  var truck = samples.example().truck
-  truck.posts[1].min_insertion = 101.3
-  expect run_on(["--whole-mm"], [(rider, spare_54())], truck) == 0
-  expect_printed(reports, "whole_mm_at_limits")
-}
-
-test "a depth stays in tenths if its limits hold no whole millimetre" {
-  frame = Frame { ..spare_54(), min_insertion: 150.2, max_insertion: 150.8 }
-  expect run_on(["--whole-mm"], [(marta(), frame)]) == 0
-  expect_printed(reports, "whole_mm_no_whole_depth")
-}
-
-// Either stem, either way up, is 2.5 too low with no spacer and 2.5 too high with one.
-test "where everything ties, bikes take parts in the truck's order, unflipped and lowest" {
-  frame = Frame { ..spare_54(), name: "Upright 54", head_angle: 90, steerer_length: 60 }
-  bikes = ["Marta Oyen", "Ines Roca"].map(name => (rider_at(name, (486, 565.5), 2.5), frame))
-  stem = Stem { ..samples.stem("Alloy 100"), name: "Level A", angle: 0, count: 1 }
-  post = Post { ..posts("Setback 350", 1), name: "Setback A" }
-  truck = Truck {
-    stems: [stem, Stem { ..stem, name: "Level B" }],
-    spacers: [spacers(5, 2)],
-    posts: [post, Post { ..post, name: "Setback B" }],
-  }
-
-  expect run_on(["--team"], bikes, truck) == 0
-  expect_printed(sheets, "tied_parts")
-}
-
-test "a bike with nothing left reads none left, whether or not it could have been a match" {
-  truck = Truck {
-    ..samples.example().truck,
-    stems: [samples.stem("Track 120")],
-    posts: [posts("Setback 350", 1)],
-  }
-
-  bikes = [
-    (rider_at("Lena Voss", (520, 592), 3), spare_54()),
-    (marta(), spare_54()),
-    (rider_at("Ines Roca", (489, 592), 3), spare_54()),
-  ]
-
-  expect run_on(["--team", "--whole-mm"], bikes, truck) == 1
-  expect_printed(sheets, "whole_mm_nothing_left")
 }
