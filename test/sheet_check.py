@@ -1,5 +1,4 @@
 """Runs the built program on a team of eight, and checks its sheet from its words alone."""
-import cmath
 import json
 import math
 import os
@@ -8,61 +7,39 @@ import resource
 import subprocess
 from collections import Counter
 from pathlib import Path
+from typing import NamedTuple
+
+from readback import cockpit_in, columns_of, figure, seat_in
+from vectors import is_miss_of, is_within
 
 examples = Path(__file__).resolve().parent.parent / "examples"
 base_rider, base_frame = (json.loads((examples / name).read_text()) for name in ["rider.json", "frame.json"])
 
-
-def hands_at(frame, length, angle, height):
-    upright = 1j * (frame["headset_cover"] + height + 20) + cmath.rect(length, math.radians(angle))
-    return complex(frame["reach"], frame["stack"]) + upright * cmath.rect(1, math.radians(90 - frame["head_angle"]))
+TOP_CAP_GAP = 3
 
 
-def saddle_at(rider, frame, setback, showing, slide):
-    upright = complex(-setback, frame["seat_tube"] + showing)
-    return upright * cmath.rect(1, math.radians(90 - frame["seat_angle"])) + complex(slide, rider["saddle_above_rails"])
-
-
-def is_within(point, target):
-    return abs(point - complex(target["x"], target["y"])) <= target["tolerance"] + 1e-8
-
-
-def rows_of(block):
-    return dict(re.findall(r"^(.+?)  +(.+)$", block, re.M))
-
-
-def setting_in(rows):
-    rails = rows["Saddle on rails"].split()
-    slide = 0 if rails == ["centred"] else float(rails[0]) * dict(forward=1, back=-1)[rails[1]]
-    return float(rows["Post depth"].split()[0]), slide
-
-
-def check_bike(block, rider, frame, used):
+def check_bike(block, rider, frame, truck, used):
     """Adds a bike's parts to `used`, and returns whether it's a match."""
-    rows = rows_of(block)
-    is_near = rows["Spacers"] != "-" and rows["Post size"] != "-"
-    if rows["Spacers"] != "-":
-        name, length, angle = re.fullmatch(r"(\S+) \((\S+) .* (\S+)°\)", rows["Stem"]).groups()
-        height = 0 if rows["Spacers"] == "none" else float(rows["Spacers"].split()[0])
-        stack = [(int(count), size) for count, size in re.findall(r"(\d+) x (\S+)", rows["Spacers"])]
-        assert sum(count * round(float(size) * 10) for count, size in stack) == round(height * 10), block
+    [column] = columns_of(block)
+    cockpit, seat = cockpit_in(column, truck), seat_in(column)
+    is_near = cockpit is not None and seat is not None
+    if cockpit:
+        height = cockpit.spacer_height
+        assert sum(count * round(float(size) * 10) for count, size in cockpit.spacers) == round(height * 10), block
         assert height <= frame["max_spacer_height"], block
-        assert frame["headset_cover"] + height + 40 <= frame.get("steerer_length", math.inf) + 3, block
-        used.update({name: 1} | {size: count for count, size in stack})
-        is_near &= is_within(hands_at(frame, float(length), float(angle), height), rider["hands"])
-    if rows["Post size"] != "-":
-        depth, slide = setting_in(rows)
-        assert frame["min_insertion"] <= depth <= frame["max_insertion"], block
-        assert abs(slide) <= rider["rail_travel"], block
-        used[rows["Seat post"]] += 1
-        _, _, length, setback, _ = rows["Post size"].replace(",", "").split()
-        showing = float(rows["Post depth"].split()[2])
-        assert round(depth + showing, 1) == float(length), block
-        saddle = saddle_at(rider, frame, float(setback), showing, slide)
-        miss = abs(saddle - complex(rider["saddle"]["x"], rider["saddle"]["y"]))
-        assert -1e-8 <= float(rows["Saddle misses by"].split()[0]) - miss <= 0.1 + 1e-8, block
+        top = frame["headset_cover"] + height + cockpit.stem["clamp_height"]
+        assert top <= frame.get("steerer_length", math.inf) + TOP_CAP_GAP, block
+        used.update({cockpit.stem["name"]: 1} | {size: count for count, size in cockpit.spacers})
+        is_near &= is_within(cockpit.hands(frame), rider["hands"])
+    if seat:
+        assert frame["min_insertion"] <= seat.depth <= frame["max_insertion"], block
+        assert abs(seat.slide) <= rider["rail_travel"], block
+        used[seat.post_name] += 1
+        assert round(seat.depth + seat.showing, 1) == seat.length, block
+        saddle = seat.saddle(rider, frame)
+        assert is_miss_of(figure(column["Saddle misses by"]), saddle, rider["saddle"]), block
         is_near &= is_within(saddle, rider["saddle"])
-    assert rows["Verdict"] == ("MATCH" if is_near else "no match"), block
+    assert column["Verdict"] == ("MATCH" if is_near else "no match"), block
     return is_near
 
 
@@ -78,7 +55,7 @@ def checked_sheet(bikes, truck, seconds, *options):
     assert done.returncode in (0, 1), done
     *blocks, to_take, tally = done.stdout.split("\n\n")
     used = Counter()
-    matches = sum(check_bike(block, *bike, used) for block, bike in zip(blocks, bikes, strict=True))
+    matches = sum(check_bike(block, *bike, truck, used) for block, bike in zip(blocks, bikes, strict=True))
     assert tally == f"Matches: {matches} of 8.\n" and done.returncode == (matches < 8), done
 
     listed = re.findall(r"^(\d+) x \w+ ([^ ,\n]+)", to_take, re.M)
@@ -89,6 +66,11 @@ def checked_sheet(bikes, truck, seconds, *options):
     return done.stdout
 
 
+class Tally(NamedTuple):
+    matches: int
+    lost_matches: int  # bikes that would be a match with the truck to themselves
+
+
 def run(bikes, truck, seconds):
     sheet = checked_sheet(bikes, truck, seconds)
-    return sheet.count("MATCH"), sheet.count("With the truck to itself")
+    return Tally(matches=sheet.count("MATCH"), lost_matches=sheet.count("With the truck to itself"))

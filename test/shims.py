@@ -3,7 +3,8 @@
 import json
 import random
 
-from sheet_check import base_frame, base_rider, examples, hands_at, run
+from sheet_check import Tally, base_frame, base_rider, examples, run
+from vectors import hands_at
 
 
 def truck_like_example(sizes, count):
@@ -27,7 +28,7 @@ for sizes, tolerance, places in [
      [(481, 584), (464, 617), (476, 598), (480, 600), (480, 602), (489, 589), (483, 578), (477, 597)]),
 ]:
     bikes = [bike_with_hands(x, y, tolerance) for x, y in places]
-    assert run(bikes, truck_like_example(sizes, 8), seconds=2) == (8, 0)
+    assert run(bikes, truck_like_example(sizes, 8), seconds=2) == Tally(matches=8, lost_matches=0)
 
 # These are drawn as the first review describes. Half have the three shims that can make a height in
 # the most ways, and some have too few stems for every bike to take its pick.
@@ -40,9 +41,9 @@ for _ in range(400):
     for stem in truck["stems"]:
         stem["count"] = rng.choice([2, 4, 8, 8, 8, 8])
     tolerance = rng.choice([1, 2, 3])
-    places = [hands_at(base_frame, stem["length"], stem["angle"], rng.uniform(0, 40))
+    places = [hands_at(base_frame, stem["length"], stem["angle"], stem["clamp_height"], rng.uniform(0, 40))
               for stem in rng.choices(truck["stems"], k=8)]
     bikes = [bike_with_hands(round(hands.real), round(hands.imag), tolerance) for hands in places]
-    lost += run(bikes, truck, seconds=2)[1] > 0
+    lost += run(bikes, truck, seconds=2).lost_matches > 0
 
 assert 20 <= lost <= 380, lost
