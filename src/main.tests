@@ -97,7 +97,7 @@ test "a missing file or operand, or files in the wrong order, exit with 2" {
   expect main() == 2 and Stdout.out == ""
 }
 
-test "without --team, a second bike is refused as before" {
+test "without --team, a second bike is refused as too many arguments" {
   Env.arguments = team_of(2)[1..].map(argument => argument)
   expect main() == 2 and Log.lines.any(line => line.contains("too many arguments for RIDER"))
 }

@@ -52,7 +52,9 @@ test "every bike's saddle is rounded, match or not, and none leaves its toleranc
   expect verdicts(plan) == [true, true, false] and plan.outcomes[2].lost_match
 }
 
-// The rest is a model of the ticket's words. It shares no search with the code but today's.
+// The rest is a slow model of how a team shares the truck. It tries everything, and shares only
+// search.nearest_setup with the code.
+
 fn add_up<T: Copy + Equal>(lines: [(T, Int)]) -> List<(T, Int)> {
   var sums = List<(T, Int)>()
   for (kind, count) in lines.filter(line => line.1 > 0) {
@@ -98,7 +100,8 @@ fn without(take truck: Truck, setup: Setup) -> Truck {
 
 fn pieces(setup: Setup) -> Int { (setup.cockpit?.spacers else []).sum(size => size.count) }
 
-// Returns every match that a truck can make, in today's order, and then with fewer spacers first.
+// Returns every match that a truck can make, best first. That's by the hands' miss and the ties
+// between cockpits, then by the saddle's miss and the ties between posts, then by fewer spacers.
 fn every_match(bike: Bike, truck: Truck) -> List<Setup> {
   job = bike.job(truck)
   var stacks: List<List<Spacers>> = [[]]
@@ -149,7 +152,9 @@ fn but_for_spacers(take setup: Setup) -> Setup {
   setup
 }
 
-fn expect_as_the_ticket_says(bikes: Bikes, truck: Truck) {
+// A bike is matched if it can be together with the earlier ones that are. Those bikes then choose
+// in order, each leaving the later ones their matches. The others take the nearest of what's left.
+fn expect_plan_as_modelled(bikes: Bikes, truck: Truck) {
   plan = Plan.of(bikes, truck)
   whole = added_up(truck)
   var matched = List<Int>()
@@ -225,8 +230,10 @@ fn drawn_truck(edit rng: Rng) -> Truck {
   }
 }
 
-test "a plan is what the ticket's three steps give" (seed: u64) {
+test "earlier bikes are matched first, choose first, and leave the unmatched what's left" (
+  seed: u64,
+) {
   var rng = random.new(seed)
   bikes = List.filled_by(1 + rng.below(4), _ => drawn_bike(edit rng))
-  expect_as_the_ticket_says(bikes, drawn_truck(edit rng))
+  expect_plan_as_modelled(bikes, drawn_truck(edit rng))
 }

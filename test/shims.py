@@ -30,8 +30,9 @@ for sizes, tolerance, places in [
     bikes = [bike_with_hands(x, y, tolerance) for x, y in places]
     assert run(bikes, truck_like_example(sizes, 8), seconds=2) == Tally(matches=8, lost_matches=0)
 
-# These are drawn as the first review describes. Half have the three shims that can make a height in
-# the most ways, and some have too few stems for every bike to take its pick.
+# These have 20 or 30 spacers of 10, a few of two middling sizes, and 20 to 50 each of three shims of at
+# most 1. Half have the three shims that can make a height in the most ways, and some have too few stems
+# for every bike to take its pick.
 rng = random.Random(1)
 lost = 0
 for _ in range(400):

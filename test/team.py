@@ -64,7 +64,8 @@ def run_in_whole_mm(bikes, truck, seconds):
     return Counter(check_rounding(exact, rounded, *bike) for exact, rounded, bike in pairs if seat_in(exact))
 
 
-# These have the ticket's 40 kinds of stem, 6 sizes of spacer and 12 kinds of post.
+# A truck of 40 kinds of stem, 6 sizes of spacer and 12 kinds of post has to be shared out within two
+# seconds, even when parts run short.
 rng = random.Random(1)
 tallies = []
 for _ in range(150):
