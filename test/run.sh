@@ -1,5 +1,5 @@
 #!/bin/sh
-# Runs the built program, $PROGRAM, and its Python on the example, and checks each exit code.
+# Runs the built program, $PROGRAM, and its Python on the examples, and checks each exit code.
 set -eu
 cp "$(dirname "$0")"/../examples/* .
 
@@ -16,6 +16,9 @@ expect_exit() {
 
 expect_exit 0 rider.json frame.json truck.json
 diff report.txt out
+
+expect_exit 0 --team rider.json frame.json second_rider.json second_frame.json truck.json
+diff sheet.txt out
 
 expect_exit 0 --help
 cat out err | grep -q -e --whole-mm
