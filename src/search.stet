@@ -158,7 +158,9 @@ pub fn matching_cockpits(job: Job) -> List<StemPlacement> {
     matches += stem_placements(job, at, choices, squared => tolerates(job.rider.hands, squared))
   }
 
-  matches.sort_by(one => one.rank())
+  // They were listed by stem, then unflipped first, then lowest first, and the sort is stable. So
+  // this puts them in order of rank, and is quicker than comparing whole ranks.
+  matches.sort_by(one => one.squared_miss)
   matches
 }
 
